@@ -1,0 +1,27 @@
+# Notes
+
+## Open questions about the spec
+- **When is a period finished?** The spec doesn't say. Here the caller says so, with
+  `finish_through`. Guessing from the latest event would let one device with a wrong clock finish
+  every period at once.
+- **Does a finished period still take events?** Here it does, since a late event has to move its key
+  to the right cohort. So a finished figure can still be corrected.
+- **What is a retention average?** Here each key weighs the same, so a large cohort counts for more
+  than a small one. It isn't the mean of the cohorts' percentages.
+- **How long is a key lapsed?** Here only in the first period that it misses, so that lapsed keys
+  are that period's losses. After that it has no status until it returns.
+- **How short is a "short" bitmap?** Here it isn't a limit. One word holds a key's first 64 periods,
+  and a longer history takes more words.
+
+## Rules that must always hold
+1. A key counts once in a period, however often it was active there, and no event is lost.
+2. New, continuing and returning keys add up exactly to a period's active keys.
+3. A key is in one cohort, that of its earliest period, in whatever order its events arrived.
+4. Every count is what you'd get by counting the keys again, so a key that moves leaves nothing
+   behind, and no cohort retains more keys than it has.
+5. An unfinished period has no effect on a retention average.
+6. A period's gains less its losses are the change in active keys since the period before.
+
+## Other rules
+- A finished period with no events counts in the averages, as one in which nobody was retained.
+- A finished period never reopens: finishing an earlier one changes nothing.

@@ -1,0 +1,3 @@
+# cohorts
+
+A Stet package that builds cohort retention tables from activity events.

@@ -1,0 +1,3 @@
+// Builds cohort retention tables from activity events.
+
+pub module
