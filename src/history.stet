@@ -1,0 +1,104 @@
+// The periods in which one key was active, and what that makes the key in each period.
+
+must only panic explicitly
+
+import ./bitmap { Bitmap, is_rising }
+
+// The number of a month, a week or any other step of time, where the next one is 1 greater. The
+// range is the widest in which the distance between any two periods fits in an Int.
+pub type Period = Int where -(1 << 62) < it < 1 << 62
+
+// The number of periods since a cohort's own, which is age 0. It is never negative.
+pub type Age = bitmap.Position
+
+// What a key is in one period.
+// - `new`: active for the first time.
+// - `continuing`: active, as it was in the period before.
+// - `returning`: active again after missing at least one period.
+// - `lapsed`: not active, though it was in the period before.
+pub type Status = new | continuing | returning | lapsed
+
+// The bitmap is indexed by age and not by period, so that it's short however periods are numbered.
+pub type History { pub readonly cohort: Period, ages: Bitmap }
+  claim @ages.holds(0)
+  claim every age: Age { not @ages.holds(age) or @cohort + age < 1 << 62 }
+
+pub fn History.new(first: Period) -> History {
+  claim result.cohort == first
+  claim every period: Int { result.was_active(period) == (period == first) }
+
+  var ages = Bitmap.new()
+  ages.add(0)
+  History { cohort: first, ages }
+}
+
+pub fn History.has(self, period: Int) -> Bool {
+  claim result == @was_active(period)
+
+  @cohort <= period < 1 << 62 and @ages.has(period - @cohort)
+}
+
+// Returns the ages at which the key was active, in rising order.
+pub fn History.active_ages(self) -> List<Age> {
+  claim every age: Age { result.has(age) == @was_active(@cohort + age) }
+  claim is_rising(result)
+
+  @ages.list()
+}
+
+pub fn History.add(edit self, period: Period) {
+  claim @cohort == min(old @cohort, period)
+  claim every other: Int {
+    @was_active(other) == (other == period or (old self).was_active(other))
+  }
+
+  if period >= @cohort {
+    @ages.add(period - @cohort)
+    return
+  }
+
+  var moved = History.new(period)
+  ages = @active_ages()
+  for at, age in ages {
+    invariant moved.cohort == period
+    invariant every other: Int {
+      moved.was_active(other) == (other == period or any i in 0..at { @cohort + ages[i] == other })
+    }
+
+    moved.ages.add(@cohort + age - period)
+  }
+
+  self = moved
+}
+
+// Returns none before the key's first period, and while it stays away after lapsing.
+pub fn History.status(self, period: Period) -> Status? {
+  claim every status: Status { (result == status) == @has_status(status, period) }
+
+  if period == @cohort { return :new }
+  match (@has(period - 1), @has(period)) {
+    (true, true) => :continuing
+    (false, true) => :returning
+    (true, false) => :lapsed
+    (false, false) => none
+  }
+}
+
+// The package's claims are written in terms of these definitions.
+
+pub spec fn History.was_active(self, period: Int) -> Bool { @ages.holds(period - @cohort) }
+
+pub spec fn History.has_status(self, status: Status, period: Int) -> Bool {
+  match status {
+    :new => @cohort == period
+    :continuing => @was_active(period) and @was_active(period - 1)
+    :returning => @was_active(period) and not @was_active(period - 1) and @cohort < period
+    :lapsed => not @was_active(period) and @was_active(period - 1)
+  }
+}
+
+// A key's cohort is the earliest period in which it was active.
+pub proof fn cohort_is_earliest(history: History, period: Int) {
+  claim history.was_active(history.cohort)
+  claim if history.was_active(period) { history.cohort <= period }
+}
