@@ -1,0 +1,32 @@
+// A count for each label, which is 0 until it's changed.
+
+// A count that returns to 0 is dropped, so a cohort that all its keys have left holds no entries.
+pub type Counts<Label: Key + Plain> { pub readonly nonzero: Map<Label, Int> }
+  claim every _, count in @nonzero { count != 0 }
+
+pub fn Counts.new() -> Counts<Label> {
+  claim every label: Label { result.get(label) == 0 }
+
+  Counts { nonzero: Map() }
+}
+
+pub fn Counts.get(self, label: Label) -> Int { @nonzero.get(label) else 0 }
+
+pub fn Counts.add(edit self, label: Label, change: Int) {
+  claim every other: Label {
+    @get(other) == (old self).get(other) + (if other == label { change } else { 0 })
+  }
+
+  edit count = @nonzero.get_or_insert(label, 0)
+  count += change
+  if count == 0 { @nonzero.swap_remove(label) }
+}
+
+test "a count that returns to 0 is dropped" {
+  var counts = Counts<Int>.new()
+  counts.add(7, 2)
+  counts.add(8, 1)
+  counts.add(7, -2)
+  expect counts.get(7) == 0 and counts.get(8) == 1
+  expect counts.nonzero.keys() == [8]
+}

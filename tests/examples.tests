@@ -1,0 +1,65 @@
+import cohorts { Breakdown, Period, Table }
+
+const last_period: Period = (1 << 62) - 1
+
+//       1 2 3 4
+// ann   x x x
+// bob   x   x x
+// cy    x
+// dee     x x
+fn subscribers() -> Table<Text> {
+  var activity = Table<Text>.new()
+  for period in [1, 2, 3] { activity.record("ann", period) }
+  for period in [1, 3, 4] { activity.record("bob", period) }
+  activity.record("cy", 1)
+  for period in [2, 3] { activity.record("dee", period) }
+  activity
+}
+
+test "a period's keys are new, continuing, returning or lapsed" {
+  activity = subscribers()
+  expect activity.breakdown(1)
+    is Breakdown { active: 3, new: 3, continuing: 0, returning: 0, lapsed: 0, .. }
+  expect activity.breakdown(2)
+    is Breakdown { active: 2, new: 1, continuing: 1, returning: 0, lapsed: 2, .. }
+  expect activity.breakdown(3)
+    is Breakdown { active: 3, new: 0, continuing: 2, returning: 1, lapsed: 0, .. }
+  expect activity.breakdown(4).net_change() == -2
+  expect activity.status_of("bob", 2) == :lapsed and activity.status_of("bob", 3) == :returning
+}
+
+test "repeated activity within a period counts once" {
+  var activity = subscribers()
+  activity.record("bob", 3)
+  expect activity.breakdown(3) == subscribers().breakdown(3)
+  expect activity.key_count() == 4
+}
+
+test "a late event that fills a gap turns a return into a continuation" {
+  var activity = subscribers()
+  activity.record("bob", 2)
+  expect activity.breakdown(2) is Breakdown { continuing: 2, lapsed: 1, .. }
+  expect activity.breakdown(3) is Breakdown { continuing: 3, returning: 0, .. }
+}
+
+test "an earlier event that arrives late makes its key new in that period alone" {
+  var activity = subscribers()
+  activity.record("dee", 0)
+  expect activity.cohort_of("dee") == 0
+  expect activity.breakdown(0).new == 1
+  expect activity.breakdown(1).lapsed == 1
+  expect activity.breakdown(2) is Breakdown { new: 0, returning: 1, .. }
+}
+
+test "an unknown key has no cohort and no status" {
+  activity = subscribers()
+  expect activity.cohort_of("eve") is none and activity.status_of("eve", 1) is none
+}
+
+test "the first and last periods work like any others" {
+  var activity = Table<Int>.new()
+  activity.record(1, last_period)
+  activity.record(1, -last_period)
+  expect activity.breakdown(-last_period) is Breakdown { active: 1, new: 1, lapsed: 0, .. }
+  expect activity.breakdown(last_period) is Breakdown { active: 1, returning: 1, .. }
+}
