@@ -13,6 +13,9 @@ import ./src/totals { Totals }
 // any Int strictly between -2^62 and 2^62, and `Period.of(n)` checks a number from outside.
 pub type Period = history.Period
 
+// The number of periods since a cohort's own, which is age 0. It's any Int that isn't negative.
+pub type Age = history.Age
+
 // What a key is in one period: `:new`, `:continuing`, `:returning` or `:lapsed`.
 pub type Status = history.Status
 
@@ -33,6 +36,12 @@ pub data Breakdown {
 // Returns the gains less the losses, which is the change in active keys since the period before.
 pub fn Breakdown.net_change(self) -> Int { @new + @returning - @lapsed }
 
+// How many of a cohort's keys were active at some age, whether or not they had been in between.
+pub data Retention { retained: Int, size: Int } where 0 <= retained <= size and size > 0
+
+// Returns the share that was retained, from 0 to 1.
+pub fn Retention.rate(self) -> F64 { F64(@retained) / F64(@size) }
+
 // The activity of keys of type K, with totals that are updated as each event arrives.
 pub type Table<K: Key + Copy + Owned> { histories: Map<K, History>, totals: Totals }
   // Each running total is what counting the keys again would give.
@@ -42,6 +51,11 @@ pub type Table<K: Key + Copy + Owned> { histories: Map<K, History>, totals: Tota
   claim every period: Period { @totals.active.get(period) == @count_active(period) }
   claim every period: Period {
     @totals.continuing.get(period) == @count_with_status(:continuing, period)
+  }
+  claim every cohort: Period {
+    every age: Age {
+      @totals.retained.get((cohort, age)) == @count_retained(cohort, age)
+    }
   }
 
 pub fn Table.new() -> Table<K> {
@@ -122,6 +136,31 @@ pub fn Table.breakdown(self, period: Period) -> Breakdown {
   }
 }
 
+// Returns the periods in which some key was new, earliest first.
+pub fn Table.cohorts(self) -> List<Period> {
+  claim every cohort: Period { result.has(cohort) == (@count_with_status(:new, cohort) > 0) }
+  claim every at in 1..result.size { result[at - 1] < result[at] }
+
+  @totals.cohort_sizes.nonzero.keys().sorted()
+}
+
+// Returns none if the cohort has no keys.
+pub fn Table.retention(self, cohort: Period, age: Age) -> Retention? {
+  claim never panics
+  claim (result is none) == (@count_with_status(:new, cohort) == 0)
+  claim if result is some(found) {
+    found.size == @count_with_status(:new, cohort)
+      and found.retained == @count_retained(cohort, age)
+  }
+
+  // Every cohort starts whole.
+  claim if age == 0 and result is some(found) { found.retained == found.size }
+
+  size = @totals.cohort_sizes.get(cohort)
+  if size == 0 { return none }
+  Retention { retained: @totals.retained.get((cohort, age)), size }
+}
+
 // The claims above compare the totals with these counts, which look at every key.
 
 pub spec fn Table.count_active(self, period: Int) -> Int {
@@ -130,4 +169,8 @@ pub spec fn Table.count_active(self, period: Int) -> Int {
 
 pub spec fn Table.count_with_status(self, status: Status, period: Int) -> Int {
   @histories.values().count(known => known.has_status(status, period))
+}
+
+pub spec fn Table.count_retained(self, cohort: Int, age: Int) -> Int {
+  @histories.values().count(known => known.is_retained(cohort, age))
 }

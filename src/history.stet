@@ -97,6 +97,10 @@ pub spec fn History.has_status(self, status: Status, period: Int) -> Bool {
   }
 }
 
+pub spec fn History.is_retained(self, cohort: Int, age: Int) -> Bool {
+  @cohort == cohort and @was_active(cohort + age)
+}
+
 // A key's cohort is the earliest period in which it was active.
 pub proof fn cohort_is_earliest(history: History, period: Int) {
   claim history.was_active(history.cohort)

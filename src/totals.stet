@@ -2,12 +2,14 @@
 // by exactly the difference that this makes.
 
 import ./counts { Counts }
-import ./history { History, Period }
+import ./history { Age, History, Period }
 
 pub type Totals {
   pub readonly cohort_sizes: Counts<Period> = Counts.new(),
   pub readonly active: Counts<Period> = Counts.new(),
   pub readonly continuing: Counts<Period> = Counts.new(),
+  // The keys of each cohort that were active at each age.
+  pub readonly retained: Counts<(Period, Age)> = Counts.new(),
 }
 
 pub fn Totals.new() -> Totals { Totals {} }
@@ -19,6 +21,7 @@ pub fn Totals.add_key(edit self, period: Period) -> History {
 
   @cohort_sizes.add(period, 1)
   @active.add(period, 1)
+  @retained.add((period, 0), 1)
   History.new(period)
 }
 
@@ -44,15 +47,54 @@ pub fn Totals.add_period(edit self, edit history: History, period: Period) {
         - Int((old history).has_status(:continuing, other))
   }
 
+  claim every cohort: Period {
+    every age: Age {
+      @retained.get((cohort, age)) - (old @retained).get((cohort, age))
+        == Int(history.is_retained(cohort, age)) - Int((old history).is_retained(cohort, age))
+    }
+  }
+
   if history.has(period) { return }
 
   @active.add(period, 1)
   if history.has(period - 1) { @continuing.add(period, 1) }
   if history.has(period + 1) { @continuing.add(period + 1, 1) }
+
   if period < history.cohort {
-    @cohort_sizes.add(history.cohort, -1)
-    @cohort_sizes.add(period, 1)
+    @count_in_cohort(history, -1)
+    history.add(period)
+    @count_in_cohort(history, 1)
+  } else {
+    history.add(period)
+    @retained.add((history.cohort, period - history.cohort), 1)
+  }
+}
+
+// Adds a key to its cohort's row if `change` is 1, or takes it out if that's -1.
+fn Totals.count_in_cohort(edit self, history: History, change: Int) {
+  claim identical(@active, old @active) and identical(@continuing, old @continuing)
+  claim every cohort: Period {
+    @cohort_sizes.get(cohort) - (old @cohort_sizes).get(cohort)
+      == if history.cohort == cohort { change } else { 0 }
   }
 
-  history.add(period)
+  claim every cohort: Period {
+    every age: Age {
+      @retained.get((cohort, age)) - (old @retained).get((cohort, age))
+        == if history.is_retained(cohort, age) { change } else { 0 }
+    }
+  }
+
+  @cohort_sizes.add(history.cohort, change)
+  ages = history.active_ages()
+  for at, age in ages {
+    invariant every cohort: Period {
+      every other: Age {
+        @retained.get((cohort, other)) - (old @retained).get((cohort, other))
+          == if cohort == history.cohort and ages[..at].has(other) { change } else { 0 }
+      }
+    }
+
+    @retained.add((history.cohort, age), change)
+  }
 }

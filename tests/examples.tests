@@ -1,4 +1,4 @@
-import cohorts { Breakdown, Period, Table }
+import cohorts { Breakdown, Period, Retention, Table }
 
 const last_period: Period = (1 << 62) - 1
 
@@ -62,4 +62,36 @@ test "the first and last periods work like any others" {
   activity.record(1, -last_period)
   expect activity.breakdown(-last_period) is Breakdown { active: 1, new: 1, lapsed: 0, .. }
   expect activity.breakdown(last_period) is Breakdown { active: 1, returning: 1, .. }
+  expect activity.retention(-last_period, 2 * last_period)?.retained == 1
+  expect activity.retention(-last_period, Int.max_value())?.retained == 0
+}
+
+test "retention counts a cohort's keys that were active at an age, even after a gap" {
+  activity = subscribers()
+  expect activity.cohorts() == [1, 2]
+  expect activity.retention(1, 0)?.rate() == 1.0
+  expect activity.retention(1, 1) == Retention { retained: 1, size: 3 }
+  expect activity.retention(1, 2) == Retention { retained: 2, size: 3 }
+  expect activity.retention(1, 2)?.rate() == 2.0 / 3.0
+  expect activity.retention(3, 0) is none
+}
+
+test "a key that moves to an earlier cohort takes all its activity along" {
+  var activity = subscribers()
+  activity.record("bob", 0)
+  expect activity.cohorts() == [0, 1, 2]
+  for age, retained in [1, 1, 0, 1, 1] {
+    expect activity.retention(0, age) == Retention { retained, size: 1 }
+  }
+
+  for age, retained in [2, 1, 1, 0] {
+    expect activity.retention(1, age) == Retention { retained, size: 2 }
+  }
+}
+
+test "a cohort is gone once its last key has moved" {
+  var activity = subscribers()
+  activity.record("dee", 1)
+  expect activity.cohorts() == [1]
+  expect activity.retention(2, 0) is none
 }
