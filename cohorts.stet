@@ -31,19 +31,28 @@ pub data Breakdown {
   returning: Int,
   // Active in the period before, and not in this one.
   lapsed: Int,
+  // Until the period is finished, `lapsed` includes keys that just haven't been seen yet.
+  is_finished: Bool,
 }
 
 // Returns the gains less the losses, which is the change in active keys since the period before.
 pub fn Breakdown.net_change(self) -> Int { @new + @returning - @lapsed }
 
-// How many of a cohort's keys were active at some age, whether or not they had been in between.
-pub data Retention { retained: Int, size: Int } where 0 <= retained <= size and size > 0
+// How many of `size` keys were active at some age, whether or not they had been in between. If the
+// period isn't finished, that's only the number so far.
+pub data Retention { retained: Int, size: Int, is_finished: Bool }
+  where 0 <= retained <= size and size > 0
 
 // Returns the share that was retained, from 0 to 1.
 pub fn Retention.rate(self) -> F64 { F64(@retained) / F64(@size) }
 
 // The activity of keys of type K, with totals that are updated as each event arrives.
-pub type Table<K: Key + Copy + Owned> { histories: Map<K, History>, totals: Totals }
+pub type Table<K: Key + Copy + Owned> {
+  histories: Map<K, History>,
+  totals: Totals,
+  // The latest period that's finished, or none until `finish_through` is called.
+  pub readonly last_finished: Period?,
+}
   // Each running total is what counting the keys again would give.
   claim every cohort: Period {
     @totals.cohort_sizes.get(cohort) == @count_with_status(:new, cohort)
@@ -59,11 +68,12 @@ pub type Table<K: Key + Copy + Owned> { histories: Map<K, History>, totals: Tota
   }
 
 pub fn Table.new() -> Table<K> {
+  claim result.last_finished is none
   claim every key: K {
     every period: Period { not result.was_active(key, period) }
   }
 
-  Table { histories: Map(), totals: Totals.new() }
+  Table { histories: Map(), totals: Totals.new(), last_finished: none }
 }
 
 // Records that a key was active in a period. If that's before its cohort, the key moves.
@@ -79,11 +89,37 @@ pub fn Table.record(edit self, key: read K, period: Period) {
   // A repeat changes nothing.
   claim if (old self).was_active(key, period) { identical(self, old self) }
 
+  // No event finishes a period, however far ahead it is.
+  claim @last_finished == old @last_finished
+
   if edit @histories.get(key) is some(known) {
     @totals.add_period(edit known, period)
   } else {
     @histories.set(key, @totals.add_key(period))
   }
+}
+
+// Marks this period and all earlier ones as finished, which lets them into the averages. They still
+// take events that arrive late.
+pub fn Table.finish_through(edit self, period: Period) {
+  claim every other: Int {
+    @is_finished(other) == (other <= period or (old self).is_finished(other))
+  }
+
+  claim identical(@histories, old @histories)
+
+  if not @is_finished(period) { @last_finished = period }
+}
+
+pub fn Table.is_finished(self, period: Int) -> Bool {
+  claim result == @has_ended(period)
+
+  @last_finished is some(last) and period <= last
+}
+
+// This subtracts because `cohort + age` could overflow.
+fn Table.has_finished_age(self, cohort: Period, age: Age) -> Bool {
+  @last_finished is some(last) and age <= last - cohort
 }
 
 // Returns the number of different keys that have been recorded.
@@ -118,6 +154,7 @@ pub fn Table.breakdown(self, period: Period) -> Breakdown {
   claim result.continuing == @count_with_status(:continuing, period)
   claim result.returning == @count_with_status(:returning, period)
   claim result.lapsed == @count_with_status(:lapsed, period)
+  claim result.is_finished == @has_ended(period)
 
   // No active key is left out or counted twice, and none appears or vanishes unexplained.
   claim result.new + result.continuing + result.returning == result.active
@@ -133,6 +170,7 @@ pub fn Table.breakdown(self, period: Period) -> Breakdown {
     continuing,
     returning: active - new - continuing,
     lapsed: active_before - continuing,
+    is_finished: @is_finished(period),
   }
 }
 
@@ -153,12 +191,57 @@ pub fn Table.retention(self, cohort: Period, age: Age) -> Retention? {
       and found.retained == @count_retained(cohort, age)
   }
 
+  claim if result is some(found) { found.is_finished == @has_ended(cohort + age) }
+
   // Every cohort starts whole.
   claim if age == 0 and result is some(found) { found.retained == found.size }
 
   size = @totals.cohort_sizes.get(cohort)
   if size == 0 { return none }
-  Retention { retained: @totals.retained.get((cohort, age)), size }
+  Retention {
+    retained: @totals.retained.get((cohort, age)),
+    size,
+    is_finished: @has_finished_age(cohort, age),
+  }
+}
+
+// Pools the cohorts that have finished this age, so that each key weighs the same. Returns none if
+// no cohort has.
+pub fn Table.average_retention(self, age: Age) -> Retention? {
+  claim never panics
+  claim (result is none) == (@count_finished(age) == 0)
+  claim if result is some(average) {
+    average.is_finished
+      and average.size == @count_finished(age)
+      and average.retained == @count_finished_and_retained(age)
+  }
+
+  // Every key's cohort is among those that the loop visits.
+  prove every known in @histories.values() { @totals.cohort_sizes.nonzero.has(known.cohort) } by {
+    prove @count_with_status(:new, known.cohort) > 0
+    prove @totals.cohort_sizes.get(known.cohort) > 0
+  }
+
+  var retained = 0, size = 0
+  for cohort, cohort_size in @totals.cohort_sizes.nonzero {
+    invariant size == @histories.values()
+      .count(known => not _rest.has(known.cohort) and @has_ended(known.cohort + age))
+    invariant retained == @histories.values().count(
+      known => not _rest.has(known.cohort)
+        and @has_ended(known.cohort + age)
+        and known.was_active(known.cohort + age)
+    )
+
+    prove cohort_size == @totals.cohort_sizes.get(cohort)
+    prove cohort_size == @count_with_status(:new, cohort)
+    prove @totals.retained.get((cohort, age)) == @count_retained(cohort, age)
+    if not @has_finished_age(cohort, age) { continue }
+    retained += @totals.retained.get((cohort, age))
+    size += cohort_size
+  }
+
+  if size == 0 { return none }
+  Retention { retained, size, is_finished: true }
 }
 
 // The claims above compare the totals with these counts, which look at every key.
@@ -173,4 +256,18 @@ pub spec fn Table.count_with_status(self, status: Status, period: Int) -> Int {
 
 pub spec fn Table.count_retained(self, cohort: Int, age: Int) -> Int {
   @histories.values().count(known => known.is_retained(cohort, age))
+}
+
+pub spec fn Table.count_finished(self, age: Int) -> Int {
+  @histories.values().count(known => @has_ended(known.cohort + age))
+}
+
+pub spec fn Table.count_finished_and_retained(self, age: Int) -> Int {
+  @histories.values()
+    .count(known => @has_ended(known.cohort + age) and known.was_active(known.cohort + age))
+}
+
+// `is_finished`, for a number of any size.
+pub spec fn Table.has_ended(self, period: Int) -> Bool {
+  @last_finished is some(last) and period <= last
 }

@@ -70,8 +70,8 @@ test "retention counts a cohort's keys that were active at an age, even after a 
   activity = subscribers()
   expect activity.cohorts() == [1, 2]
   expect activity.retention(1, 0)?.rate() == 1.0
-  expect activity.retention(1, 1) == Retention { retained: 1, size: 3 }
-  expect activity.retention(1, 2) == Retention { retained: 2, size: 3 }
+  expect activity.retention(1, 1) == Retention { retained: 1, size: 3, is_finished: false }
+  expect activity.retention(1, 2) == Retention { retained: 2, size: 3, is_finished: false }
   expect activity.retention(1, 2)?.rate() == 2.0 / 3.0
   expect activity.retention(3, 0) is none
 }
@@ -81,11 +81,11 @@ test "a key that moves to an earlier cohort takes all its activity along" {
   activity.record("bob", 0)
   expect activity.cohorts() == [0, 1, 2]
   for age, retained in [1, 1, 0, 1, 1] {
-    expect activity.retention(0, age) == Retention { retained, size: 1 }
+    expect activity.retention(0, age) == Retention { retained, size: 1, is_finished: false }
   }
 
   for age, retained in [2, 1, 1, 0] {
-    expect activity.retention(1, age) == Retention { retained, size: 2 }
+    expect activity.retention(1, age) == Retention { retained, size: 2, is_finished: false }
   }
 }
 
@@ -94,4 +94,43 @@ test "a cohort is gone once its last key has moved" {
   activity.record("dee", 1)
   expect activity.cohorts() == [1]
   expect activity.retention(2, 0) is none
+}
+
+test "an average pools only the cohorts that have finished that age" {
+  var activity = subscribers()
+  expect activity.average_retention(0) is none
+
+  activity.finish_through(2)
+  expect activity.average_retention(1) == Retention { retained: 1, size: 3, is_finished: true }
+  expect activity.average_retention(2) is none
+  expect activity.retention(1, 1)?.is_finished == true
+  expect activity.retention(2, 1)?.is_finished == false
+  expect activity.breakdown(2).is_finished and not activity.breakdown(3).is_finished
+
+  activity.finish_through(3)
+  expect activity.average_retention(1) == Retention { retained: 2, size: 4, is_finished: true }
+}
+
+test "a finished period with no events lowers the average" {
+  var activity = subscribers()
+  activity.finish_through(5)
+  expect activity.average_retention(3) == Retention { retained: 1, size: 4, is_finished: true }
+}
+
+test "a finished period takes late events, and never reopens" {
+  var activity = subscribers()
+  activity.finish_through(2)
+  activity.finish_through(1)
+  activity.record("cy", 2)
+  expect activity.last_finished == 2
+  expect activity.average_retention(1)?.retained == 2
+}
+
+test "an event far in the future finishes nothing" {
+  var activity = subscribers()
+  activity.finish_through(2)
+  activity.record(each("ann", "eve"), last_period)
+  expect not activity.is_finished(3)
+  expect activity.average_retention(0)?.size == 4
+  expect activity.average_retention(each(2, Int.max_value())) is none
 }
