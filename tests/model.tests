@@ -1,0 +1,104 @@
+// Compares the package with a plain list of events, which is searched afresh for every answer.
+import cohorts { Breakdown, Retention, Status, Table }
+
+type Device = Int where 0 <= it < 4
+
+const devices: List<Int> = [0, 1, 2, 3]
+
+// These have neighbors, gaps and negative numbers, and their distances cross the edges of the
+// bitmap's first two words. There are few of them, so that events often repeat.
+const periods: List<Int> = [-2, -1, 0, 1, 2, 61, 62, 63, 64, 126, 127]
+
+type Pick = Int where 0 <= it < 11
+type Step = record(Device, Pick) | finish(Pick)
+
+type Model { events: List<(Int, Int)> = [], finished: List<Int> = [] }
+
+fn Model.was_active(self, key: Int, period: Int) -> Bool { @events.has((key, period)) }
+
+fn Model.is_finished(self, period: Int) -> Bool { @finished.any(last => period <= last) }
+
+fn Model.cohort_of(self, key: Int) -> Int? {
+  @events.filter(event => event.0 == key).map(event => event.1).min()
+}
+
+fn Model.status_of(self, key: Int, period: Int) -> Status? {
+  was_active_before = @was_active(key, period - 1)
+  if not @was_active(key, period) {
+    return if was_active_before { :lapsed } else { none }
+  }
+
+  if was_active_before { return :continuing }
+  if @events.any(event => event.0 == key and event.1 < period) { :returning } else { :new }
+}
+
+fn Model.breakdown(self, period: Int) -> Breakdown {
+  statuses = devices.filter_map(key => @status_of(key, period))
+  Breakdown {
+    active: devices.count(key => @was_active(key, period)),
+    new: statuses.count(status => status == :new),
+    continuing: statuses.count(status => status == :continuing),
+    returning: statuses.count(status => status == :returning),
+    lapsed: statuses.count(status => status == :lapsed),
+    is_finished: @is_finished(period),
+  }
+}
+
+fn Model.retention(self, cohort: Int, age: Int) -> Retention? {
+  members = devices.filter(key => @cohort_of(key) == cohort)
+  if members.is_empty() { return none }
+  retained = members.count(key => @was_active(key, cohort + age))
+  Retention { retained, size: members.size, is_finished: @is_finished(cohort + age) }
+}
+
+fn Model.average_retention(self, age: Int) -> Retention? {
+  outcomes = devices.filter_map(key => {
+    period = (try @cohort_of(key)) + age
+    if @is_finished(period) { some(@was_active(key, period)) } else { none }
+  })
+
+  if outcomes.is_empty() { return none }
+  Retention { retained: outcomes.count(stayed => stayed), size: outcomes.size, is_finished: true }
+}
+
+fn expect_agreement(activity: Table<Int>, model: Model) {
+  first_periods = devices.filter_map(key => model.cohort_of(key))
+  expect activity.key_count() == first_periods.size
+  expect activity.cohorts().map(cohort => Int(cohort)) == Set.of(first_periods).keys().sorted()
+  for key in devices {
+    expect activity.cohort_of(key).map(cohort => Int(cohort)) == model.cohort_of(key)
+  }
+
+  for period in periods + [-3, 3, 4, 65, 128] {
+    expect activity.breakdown(period) == model.breakdown(period)
+    for key in devices {
+      expect activity.was_active(key, period) == model.was_active(key, period)
+      expect activity.status_of(key, period) == model.status_of(key, period)
+    }
+  }
+
+  for age in [0, 1, 2, 3, 62, 63, 64, 65, 127, 128, 129] {
+    expect activity.average_retention(age) == model.average_retention(age)
+    for cohort in periods {
+      expect activity.retention(cohort, age) == model.retention(cohort, age)
+    }
+  }
+}
+
+test "every answer agrees with a plain list of events" (steps: List<Step>) {
+  var activity = Table<Int>.new(), model = Model {}
+  for step in steps {
+    match step {
+      :record(key, pick) => {
+        activity.record(key, periods[pick])
+        model.events.push((key, periods[pick]))
+      }
+      :finish(pick) => {
+        activity.finish_through(periods[pick])
+        model.finished.push(periods[pick])
+      }
+    }
+
+    expect_agreement(activity, model)
+  }
+}
