@@ -19,6 +19,8 @@ pub type Age = history.Age
 // What a key is in one period: `:new`, `:continuing`, `:returning` or `:lapsed`.
 pub type Status = history.Status
 
+pub data Event<K> { key: K, period: Period }
+
 // One period's gains and losses, as numbers of keys.
 pub data Breakdown {
   // Active in this period. It's the sum of the next three.
@@ -76,7 +78,9 @@ pub fn Table.new() -> Table<K> {
   Table { histories: Map(), totals: Totals.new(), last_finished: none }
 }
 
-// Records that a key was active in a period. If that's before its cohort, the key moves.
+// Records that a key was active in a period. If that's before its cohort, the key moves, which
+// takes time in proportion to its active periods. So use `record_all` for a log that runs newest
+// first.
 pub fn Table.record(edit self, key: read K, period: Period) {
   // The event is kept, and no other is lost or made up.
   claim every other: K {
@@ -96,6 +100,33 @@ pub fn Table.record(edit self, key: read K, period: Period) {
     @totals.add_period(edit known, period)
   } else {
     @histories.set(key, @totals.add_key(period))
+  }
+}
+
+// Records a batch of events, oldest first, so that no key moves more than once.
+pub fn Table.record_all(edit self, take events: List<Event<K>>) {
+  claim every key: K {
+    every period: Period {
+      @was_active(key, period)
+        == ((old self).was_active(key, period)
+          or any event in old events { event.key == key and event.period == period })
+    }
+  }
+
+  claim @last_finished == old @last_finished
+
+  events.sort_by_int(event => event.period)
+  for at, event in events {
+    invariant @last_finished == old @last_finished
+    invariant every key: K {
+      every period: Period {
+        @was_active(key, period)
+          == ((old self).was_active(key, period)
+            or any done in events[..at] { done.key == key and done.period == period })
+      }
+    }
+
+    @record(event.key, event.period)
   }
 }
 

@@ -1,4 +1,4 @@
-import cohorts { Breakdown, Period, Retention, Table }
+import cohorts { Breakdown, Event, Period, Retention, Table }
 
 const last_period: Period = (1 << 62) - 1
 
@@ -133,4 +133,17 @@ test "an event far in the future finishes nothing" {
   expect not activity.is_finished(3)
   expect activity.average_retention(0)?.size == 4
   expect activity.average_retention(each(2, Int.max_value())) is none
+}
+
+test "a batch takes ten years of days, newest first" {
+  var events = List<Event<Int>>()
+  for period in reverse 0..3650 {
+    for key in 0..20 { events.push(Event { key, period }) }
+  }
+
+  var activity = Table<Int>.new()
+  activity.record_all(events)
+  expect activity.cohorts() == [0]
+  expect activity.retention(0, 3649)?.retained == 20
+  expect activity.breakdown(3649).continuing == 20
 }

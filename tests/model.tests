@@ -1,5 +1,5 @@
 // Compares the package with a plain list of events, which is searched afresh for every answer.
-import cohorts { Breakdown, Retention, Status, Table }
+import cohorts { Breakdown, Event, Retention, Status, Table }
 
 type Device = Int where 0 <= it < 4
 
@@ -10,7 +10,7 @@ const devices: List<Int> = [0, 1, 2, 3]
 const periods: List<Int> = [-2, -1, 0, 1, 2, 61, 62, 63, 64, 126, 127]
 
 type Pick = Int where 0 <= it < 11
-type Step = record(Device, Pick) | finish(Pick)
+type Step = record(Device, Pick) | record_all(List<(Device, Pick)>) | finish(Pick)
 
 type Model { events: List<(Int, Int)> = [], finished: List<Int> = [] }
 
@@ -92,6 +92,10 @@ test "every answer agrees with a plain list of events" (steps: List<Step>) {
       :record(key, pick) => {
         activity.record(key, periods[pick])
         model.events.push((key, periods[pick]))
+      }
+      :record_all(batch) => {
+        activity.record_all(batch.map(((key, pick)) => Event<Int> { key, period: periods[pick] }))
+        for (key, pick) in batch { model.events.push((key, periods[pick])) }
       }
       :finish(pick) => {
         activity.finish_through(periods[pick])
