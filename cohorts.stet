@@ -48,6 +48,9 @@ pub data Retention { retained: Int, size: Int, is_finished: Bool }
 // Returns the share that was retained, from 0 to 1.
 pub fn Retention.rate(self) -> F64 { F64(@retained) / F64(@size) }
 
+// One cohort's line in the retention table. `by_age[0]` is the cohort's own period.
+pub data Row { cohort: Period, size: Int, by_age: List<Retention> }
+
 // The activity of keys of type K, with totals that are updated as each event arrives.
 pub type Table<K: Key + Copy + Owned> {
   histories: Map<K, History>,
@@ -153,6 +156,20 @@ fn Table.has_finished_age(self, cohort: Period, age: Age) -> Bool {
   @last_finished is some(last) and age <= last - cohort
 }
 
+// Returns the latest period that has an event or is finished, if there is one.
+pub fn Table.latest_period(self) -> Period? {
+  claim if result is some(latest) { @count_active(latest) > 0 or @last_finished == latest }
+  claim every period: Period {
+    if @count_active(period) > 0 or @has_ended(period) {
+      result is some(latest) and period <= latest
+    }
+  }
+
+  var periods = @totals.active.nonzero.keys()
+  if @last_finished is some(last) { periods.push(last) }
+  periods.max()
+}
+
 // Returns the number of different keys that have been recorded.
 pub fn Table.key_count(self) -> Int { @histories.size }
 
@@ -234,6 +251,34 @@ pub fn Table.retention(self, cohort: Period, age: Age) -> Retention? {
     size,
     is_finished: @has_finished_age(cohort, age),
   }
+}
+
+// Returns the whole retention table, earliest cohort first. Each row runs to `latest_period`, or
+// to `max_age` if that's sooner. It has no default, since one event with a wrong date could then
+// give every row billions of cells.
+pub fn Table.rows(self, max_age: Age) -> List<Row> {
+  claim result.map(row => row.cohort) == @cohorts()
+  claim every row in result {
+    row.size == @count_with_status(:new, row.cohort)
+      and (@latest_period() is some(latest)
+        and row.by_age.size == min(max_age, latest - row.cohort) + 1)
+      and every age, cell in row.by_age { cell == @retention(row.cohort, age) }
+  }
+
+  // A cohort's own period has events, so there's a latest period whenever there's a cohort.
+  prove every cohort in @cohorts() {
+    @count_active(cohort) >= @count_with_status(:new, cohort) > 0
+  }
+
+  latest = @latest_period() else return []
+  @cohorts().map(cohort => {
+    last_age = min(max_age, latest - cohort)
+    by_age = List.filled_by(
+      last_age + 1,
+      age => @retention(cohort, age) else panic("a cohort that's listed has keys"),
+    )
+    Row { cohort, size: @totals.cohort_sizes.get(cohort), by_age }
+  })
 }
 
 // Pools the cohorts that have finished this age, so that each key weighs the same. Returns none if

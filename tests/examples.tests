@@ -147,3 +147,26 @@ test "a batch takes ten years of days, newest first" {
   expect activity.retention(0, 3649)?.retained == 20
   expect activity.breakdown(3649).continuing == 20
 }
+
+test "rows run to the latest period, or to the age that was asked for" {
+  var activity = subscribers()
+  expect retained_by_row(activity, Int.max_value()) == [[3, 1, 2, 1], [1, 1, 0]]
+  expect retained_by_row(activity, 1) == [[3, 1], [1, 1]]
+
+  activity.finish_through(5)
+  expect retained_by_row(activity, 9) == [[3, 1, 2, 1, 0], [1, 1, 0, 0]]
+
+  activity.record("eve", last_period)
+  expect retained_by_row(activity, 2) == [[3, 1, 2], [1, 1, 0], [1]]
+}
+
+fn retained_by_row(activity: Table<Text>, max_age: Int) -> List<List<Int>> {
+  activity.rows(max_age).map(row => row.by_age.map(cell => cell.retained))
+}
+
+test "an empty table has no rows" {
+  var activity = Table<Text>.new()
+  expect activity.latest_period() is none and activity.rows(9).is_empty()
+  activity.finish_through(3)
+  expect activity.latest_period() == 3 and activity.rows(9).is_empty()
+}

@@ -1,5 +1,5 @@
 // Compares the package with a plain list of events, which is searched afresh for every answer.
-import cohorts { Breakdown, Event, Retention, Status, Table }
+import cohorts { Breakdown, Event, Retention, Row, Status, Table }
 
 type Device = Int where 0 <= it < 4
 
@@ -51,6 +51,17 @@ fn Model.retention(self, cohort: Int, age: Int) -> Retention? {
   Retention { retained, size: members.size, is_finished: @is_finished(cohort + age) }
 }
 
+fn Model.rows(self, max_age: Int) -> List<Row> {
+  seen = @events.map(event => event.1) + @finished
+  periods.filter_map(cohort => {
+    size = (try @retention(cohort, 0)).size
+    ages = List
+      .filled_by(max_age + 1, age => age)
+      .filter(age => seen.any(period => period >= cohort + age))
+    some(Row { cohort, size, by_age: ages.filter_map(age => @retention(cohort, age)) })
+  })
+}
+
 fn Model.average_retention(self, age: Int) -> Retention? {
   outcomes = devices.filter_map(key => {
     period = (try @cohort_of(key)) + age
@@ -68,6 +79,8 @@ fn expect_agreement(activity: Table<Int>, model: Model) {
   for key in devices {
     expect activity.cohort_of(key).map(cohort => Int(cohort)) == model.cohort_of(key)
   }
+
+  for max_age in [0, 3] { expect activity.rows(max_age) == model.rows(max_age) }
 
   for period in periods + [-3, 3, 4, 65, 128] {
     expect activity.breakdown(period) == model.breakdown(period)
