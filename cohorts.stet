@@ -84,7 +84,7 @@ pub fn Table.new() -> Table<K> {
 // Records that a key was active in a period. If that's before its cohort, the key moves, which
 // takes time in proportion to its active periods. So use `record_all` for a log that runs newest
 // first.
-pub fn Table.record(edit self, key: read K, period: Period) {
+pub fn Table.record(edit self, key: K, period: Period) {
   // The event is kept, and no other is lost or made up.
   claim every other: K {
     every at: Period {
@@ -98,6 +98,14 @@ pub fn Table.record(edit self, key: read K, period: Period) {
 
   // No event finishes a period, however far ahead it is.
   claim @last_finished == old @last_finished
+
+  // An event in an unfinished period changes nothing that an average counts.
+  claim if not @has_ended(period) {
+    every age: Age {
+      @count_finished(age) == (old self).count_finished(age)
+        and @count_finished_and_retained(age) == (old self).count_finished_and_retained(age)
+    }
+  }
 
   if edit @histories.get(key) is some(known) {
     @totals.add_period(edit known, period)
@@ -173,12 +181,12 @@ pub fn Table.latest_period(self) -> Period? {
 // Returns the number of different keys that have been recorded.
 pub fn Table.key_count(self) -> Int { @histories.size }
 
-pub fn Table.was_active(self, key: read K, period: Period) -> Bool {
+pub fn Table.was_active(self, key: K, period: Period) -> Bool {
   @histories.get(key) is some(known) and known.has(period)
 }
 
 // Returns the earliest period in which a key was active, or none if it never was.
-pub fn Table.cohort_of(self, key: read K) -> Period? {
+pub fn Table.cohort_of(self, key: K) -> Period? {
   claim if result is some(cohort) { @was_active(key, cohort) }
   claim every period: Period {
     if @was_active(key, period) { result is some(cohort) and cohort <= period }
@@ -188,7 +196,7 @@ pub fn Table.cohort_of(self, key: read K) -> Period? {
 }
 
 // Returns none before a key's first period, and while it stays away after lapsing.
-pub fn Table.status_of(self, key: read K, period: Period) -> Status? {
+pub fn Table.status_of(self, key: K, period: Period) -> Status? {
   claim every status: Status {
     (result == status) == (@histories.get(key) is some(known) and known.has_status(status, period))
   }

@@ -27,6 +27,7 @@ pub fn Totals.add_key(edit self, period: Period) -> History {
 
 // Adds a period to a history that's already counted.
 pub fn Totals.add_period(edit self, edit history: History, period: Period) {
+  claim history.cohort == min(old history.cohort, period)
   claim every other: Int {
     history.was_active(other) == (other == period or (old history).was_active(other))
   }
