@@ -1,0 +1,38 @@
+// A subscription service's first months, before and after a late event.
+import cohorts { Period, Table }
+import cohorts/report
+
+// Each subscriber, and the months of 2026 in which they signed in.
+const sign_ins: List<(Text, List<Int>)> = [
+  ("ann", [1, 1, 2, 3, 4]),
+  ("bob", [1, 3]),
+  ("cy", [1, 2]),
+  ("dee", [2, 3, 4]),
+  ("eve", [2]),
+  ("flo", [3, 4]),
+  ("gus", [3]),
+]
+
+// Periods have to be consecutive numbers, so a number such as 202612 wouldn't do.
+fn month_number(year: Int, month: Int) -> Period { year * 12 + month - 1 }
+
+fn month_name(period: Period) -> Text { "{period / 12}-{(period % 12 + 1).zero_pad(2)}" }
+
+fn main() {
+  var activity = Table<Text>.new()
+  for (subscriber, months) in sign_ins {
+    for month in months { activity.record(subscriber, month_number(2026, month)) }
+  }
+
+  january = month_number(2026, 1)
+  april = month_number(2026, 4)
+  activity.finish_through(april - 1)
+
+  Console.print("April (*) is still running, so it stays out of the averages.\n")
+  Console.print(report.retention(activity, 12, month_name))
+  Console.print(report.breakdown(activity, january, april, month_name))
+
+  activity.record("flo", january)
+  Console.print("A late event moves flo from March's cohort to January's.\n")
+  Console.print(report.retention(activity, 12, month_name))
+}
