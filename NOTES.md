@@ -25,3 +25,6 @@
 ## Other rules
 - A finished period with no events counts in the averages, as one in which nobody was retained.
 - A finished period never reopens: finishing an earlier one changes nothing.
+- The latest period is the last that has an event or is finished. So one event far in the future
+  lengthens every row as far as `max_age`, with unfinished cells, but changes no average.
+- Text reports round to a tenth of a percent, with ties to even, so 99.96% prints as 100.0%.

@@ -1,3 +1,83 @@
 # cohorts
 
-A Stet package that builds cohort retention tables from activity events.
+A Stet package that answers "how many of one month's newcomers are still active later?" You feed it
+keys, such as subscribers or devices, with the periods in which they were active. It gives you
+retention by cohort (a key's first period) and age, and each period's gains and losses. Events may
+repeat, and may arrive in any order.
+
+Add it to your project with `stet add PATH_TO_THIS_FOLDER local/cohorts`.
+
+```stet
+import local/cohorts { Table }
+import local/cohorts/report
+
+fn main() {
+  var activity = Table<Text>.new()  // Keys can also be Ints, tuples or your own records.
+  activity.record("ann", 1)
+  activity.record("bob", 2)
+  activity.record("cy", 2)
+  activity.finish_through(2)  // Only finished periods count in the averages.
+  activity.record("ann", 3)
+  activity.record("bob", 1)  // This arrived late, and moves bob to cohort 1.
+
+  Console.print(report.retention(activity, 12, period => "month {period}"))
+  Console.print("Returning in month 3: {activity.breakdown(3).returning}")
+}
+```
+```text
+cohort   size   age 0  age 1   age 2
+month 1     2  100.0%  50.0%  *50.0%
+month 2     1  100.0%  *0.0%
+average        100.0%  50.0%       -
+
+Returning in month 3: 1
+```
+A `*` marks a period that isn't finished. demo/main.stet is a longer example, with calendar months.
+
+**Number your periods consecutively,** as `year * 12 + month - 1` does, and not as 202612, 202701.
+A `Period` is any Int strictly between -2^62 and 2^62. Passing another, or a negative age, panics,
+so check a number from outside with `Period.of(n)` or `Age.of(n)`.
+
+| Call | What it does |
+|-|-|
+| `record(key, period)` | Records one event. |
+| `record_all(events)` | Records a list of `Event { key, period }`, oldest first. |
+| `finish_through(period)` | Marks that period and all earlier ones as finished. They still take late events. |
+| `retention(cohort, age)` | Gives the cohort's `size`, how many were `retained` (active at that age), and their `rate()`. It's none for an empty cohort. |
+| `rows(max_age)` | Gives the whole table, as far as `latest_period()` and `max_age`. |
+| `average_retention(age)` | Pools the cohorts that have finished that age, so each key weighs the same. It's none if no cohort has. |
+| `breakdown(period)` | Counts the period's `active` keys and those of each status, and has their `net_change()`. |
+| `cohort_of(key)`, `status_of(key, period)`, `was_active(key, period)` | Look up one key. |
+| `cohorts()`, `key_count()`, `latest_period()`, `is_finished(period)` | Describe the table. |
+| `report.retention`, `report.breakdown` | Format a table as text, with your names for the periods. |
+
+| A key's status | Active in this period | Active in the one before | Active at any earlier time |
+|-|-|-|-|
+| new | yes | no | no |
+| continuing | yes | yes | yes |
+| returning | yes | no | yes |
+| lapsed | no | yes | yes |
+
+## What it costs
+A key's bitmap is one word for its first 64 periods, and grows only for later stretches of 64 in
+which it was active. No count has to visit the keys. In one run, 14 million events for a million Int
+keys over 24 periods took 1.5 seconds and 64 MB.
+
+Moving a key to an earlier cohort takes time in proportion to its active periods, so give a long log
+that runs newest first to `record_all`. A table lives in memory: to restore one, record its events
+again.
+
+## What's proved
+- Every event is kept, none is made up, and a repeat changes nothing.
+- A key's cohort is its earliest period, and its status is as the table above says, in whatever
+  order its events arrived. An event moves no other key.
+- Every count in a breakdown, a row or an average equals a fresh count of the keys. A cohort starts
+  whole, and never retains more keys than it has.
+- New, continuing and returning keys add up to the active keys. Gains less losses are the change in
+  active keys since the period before.
+- An average covers exactly the keys whose cohort has finished that age. An event in an unfinished
+  period changes no average, and no event finishes a period.
+
+The proofs are checked for Text keys, and are about calls that return. With Int keys, the answers
+are tested against a plain list of events. `rate()`, `key_count()` and the text reports are only
+tested.
