@@ -56,17 +56,8 @@ pub fn Bitmap.list(self) -> List<Position> {
 
   var positions = List<Position>()
   Word { index: 0, bits: @first }.list_into(edit positions)
-  for at, word in @rest {
+  for word in @rest {
     invariant is_rising(positions)
-    invariant every position in positions { at == @rest.size or position < @rest[at].index * 64 }
-    invariant every position: Position {
-      positions.has(position)
-        == if position < 64 {
-          has_bit(@first, position)
-        } else {
-          any i in 0..at { @rest[i].holds(position) }
-        }
-    }
 
     word.list_into(edit positions)
   }
@@ -85,9 +76,7 @@ fn Word.list_into(self, edit positions: List<Position>) {
   spec var done = 0
   while left != 0 {
     decreases left
-    invariant 0 <= done <= 64 and is_rising(positions)
     invariant every bit in 0..64 { has_bit(left, bit) == (bit >= done and has_bit(@bits, bit)) }
-    invariant every position in positions { position < @index * 64 + done }
     invariant every position: Position {
       positions.has(position)
         == ((old positions).has(position) or (@holds(position) and position % 64 < done))

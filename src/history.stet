@@ -60,7 +60,6 @@ pub fn History.add(edit self, period: Period) {
   var moved = History.new(period)
   ages = @active_ages()
   for at, age in ages {
-    invariant moved.cohort == period
     invariant every other: Int {
       moved.was_active(other) == (other == period or any i in 0..at { @cohort + ages[i] == other })
     }
