@@ -1,7 +1,11 @@
 // Laws that take several calls to state. This file is only here for its proofs, and the package's
 // users can't import it.
+//
+// It imports every public module. One that it left out would be proved as a program of its own, and
+// `stet prove` would list the steps that this program never reaches as "Not proved".
 
 import ./cohorts { Age, Event, Period, Table }
+import ./report
 
 // Whatever happens in an unfinished period, no average changes.
 pub fn unfinished_event_keeps_averages(
@@ -50,3 +54,11 @@ pub proof fn status_follows_from_events(activity: Table<Text>, key: Text, period
   claim (status == :returning) == (is_active and was_ever_active and not was_just_active)
   claim (status == :lapsed) == (not is_active and was_just_active)
 }
+
+// Has the reports proved along with the table that they read.
+pub fn both_reports(activity: Table<Text>, first: Period, last: Period, max_age: Age) -> Text {
+  report.retention(activity, max_age, number_of)
+    + report.breakdown(activity, first, last, number_of)
+}
+
+fn number_of(period: Period) -> Text { "{period}" }

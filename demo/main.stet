@@ -1,5 +1,5 @@
 // A subscription service's first months, before and after a late event.
-import cohorts { Period, Table }
+import cohorts { Event, Period, Table }
 import cohorts/report
 
 // Each subscriber, and the months of 2026 in which they signed in.
@@ -19,10 +19,15 @@ fn month_number(year: Int, month: Int) -> Period { year * 12 + month - 1 }
 fn month_name(period: Period) -> Text { "{period / 12}-{(period % 12 + 1).zero_pad(2)}" }
 
 fn main() {
-  var activity = Table<Text>.new()
+  var log = List<Event<Text>>()
   for (subscriber, months) in sign_ins {
-    for month in months { activity.record(subscriber, month_number(2026, month)) }
+    for month in months {
+      log.push(Event { key: subscriber, period: month_number(2026, month) })
+    }
   }
+
+  var activity = Table<Text>.new()
+  activity.record_all(log)
 
   january = month_number(2026, 1)
   april = month_number(2026, 4)
