@@ -6,6 +6,8 @@
 
 pub module
 
+must not panic
+
 import ./src/history { History }
 import ./src/totals { Totals }
 
@@ -36,6 +38,8 @@ pub data Breakdown {
   // Until the period is finished, `lapsed` includes keys that just haven't been seen yet.
   is_finished: Bool,
 }
+  // So `net_change` can't overflow, even on a Breakdown that a caller made.
+  where new >= 0 and returning >= 0 and lapsed >= 0 and new + returning <= active
 
 // Returns the gains less the losses, which is the change in active keys since the period before.
 pub fn Breakdown.net_change(self) -> Int { @new + @returning - @lapsed }
@@ -220,6 +224,10 @@ pub fn Table.breakdown(self, period: Period) -> Breakdown {
   active_before = if Period.of(period - 1) is some(before) { @totals.active.get(before) } else { 0 }
   new = @totals.cohort_sizes.get(period)
   continuing = @totals.continuing.get(period)
+
+  // Both differences are counts of keys, so neither is negative.
+  prove active - new - continuing == @count_with_status(:returning, period)
+  prove active_before - continuing == @count_with_status(:lapsed, period)
   Breakdown {
     active,
     new,

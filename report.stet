@@ -2,6 +2,8 @@
 
 pub module
 
+must not panic
+
 import unicode { Align }
 
 import ./cohorts { Age, Period, Retention, Table }
@@ -70,6 +72,8 @@ fn unfinished_mark(is_finished: Bool) -> Str {
 
 // The first line is the heading, and every column but the first holds numbers.
 fn aligned(lines: [List<Text>]) -> Text {
+  require not lines.is_empty()
+
   alignments =
     List.filled_by(lines[0].size, column => if column == 0 { Align.left } else { Align.right })
   unicode.format_table(lines, alignments)

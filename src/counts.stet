@@ -13,6 +13,7 @@ pub fn Counts.new() -> Counts<Label> {
 pub fn Counts.get(self, label: Label) -> Int { @nonzero.get(label) else 0 }
 
 pub fn Counts.add(edit self, label: Label, change: Int) {
+  proved require Int.min_value() <= @get(label) + change <= Int.max_value()
   claim every other: Label {
     @get(other) == (old self).get(other) + (if other == label { change } else { 0 })
   }
@@ -20,6 +21,10 @@ pub fn Counts.add(edit self, label: Label, change: Int) {
   edit count = @nonzero.get_or_insert(label, 0)
   count += change
   if count == 0 { @nonzero.swap_remove(label) }
+}
+
+pub spec fn Counts.is_within(self, limit: Int) -> Bool {
+  every label: Label { -limit <= @get(label) <= limit }
 }
 
 test "a count that returns to 0 is dropped" {

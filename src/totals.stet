@@ -4,6 +4,9 @@
 import ./counts { Counts }
 import ./history { Age, History, Period }
 
+// No collection is larger than this, so no total of a table's keys is either.
+const max_keys = 1 << 56
+
 pub type Totals {
   pub readonly cohort_sizes: Counts<Period> = Counts.new(),
   pub readonly active: Counts<Period> = Counts.new(),
@@ -16,6 +19,7 @@ pub fn Totals.new() -> Totals { Totals {} }
 
 // Counts a key that hasn't been seen before, and returns its history.
 pub fn Totals.add_key(edit self, period: Period) -> History {
+  proved require @has_room()
   claim every other: Int { result.was_active(other) == (other == period) }
   claim result.cohort == period
 
@@ -27,6 +31,7 @@ pub fn Totals.add_key(edit self, period: Period) -> History {
 
 // Adds a period to a history that's already counted.
 pub fn Totals.add_period(edit self, edit history: History, period: Period) {
+  proved require @has_room()
   claim history.cohort == min(old history.cohort, period)
   claim every other: Int {
     history.was_active(other) == (other == period or (old history).was_active(other))
@@ -73,6 +78,8 @@ pub fn Totals.add_period(edit self, edit history: History, period: Period) {
 
 // Adds a key to its cohort's row if `change` is 1, or takes it out if that's -1.
 fn Totals.count_in_cohort(edit self, history: History, change: Int) {
+  proved require change == 1 or change == -1
+  proved require @cohort_sizes.is_within(max_keys + 1) and @retained.is_within(max_keys + 1)
   claim identical(@active, old @active) and identical(@continuing, old @continuing)
   claim every cohort: Period {
     @cohort_sizes.get(cohort) - (old @cohort_sizes).get(cohort)
@@ -98,4 +105,12 @@ fn Totals.count_in_cohort(edit self, history: History, change: Int) {
 
     @retained.add((history.cohort, age), change)
   }
+}
+
+// Every total is far from overflowing. A table has to prove this before each change.
+spec fn Totals.has_room(self) -> Bool {
+  @cohort_sizes.is_within(max_keys)
+    and @active.is_within(max_keys)
+    and @continuing.is_within(max_keys)
+    and @retained.is_within(max_keys)
 }
