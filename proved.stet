@@ -1,5 +1,5 @@
-// Laws that take several calls to state. This file is only here for its proofs, and the package's
-// users can't import it.
+// Laws that take several calls to state, and the kinds of key that everything is proved for. This
+// file is only here for its proofs, and the package's users can't import it.
 //
 // It imports every public module. One that it left out would be proved as a program of its own, and
 // `stet prove` would list the steps that this program never reaches as "Not proved".
@@ -7,10 +7,51 @@
 import ./cohorts { Age, Event, Period, Table }
 import ./report
 
+// Generic code is only proved for the types that it's called with, so each kind of key that
+// README.md offers has a line here.
+pub fn with_text_keys(key: Text, other: Text, period: Period, age: Age) {
+  call_everything(key, other, period, age)
+}
+
+pub fn with_int_keys(key: Int, other: Int, period: Period, age: Age) {
+  call_everything(key, other, period, age)
+}
+
+pub fn with_tuple_keys(key: (Text, Int), other: (Text, Int), period: Period, age: Age) {
+  call_everything(key, other, period, age)
+}
+
+pub fn with_record_keys(key: Device, other: Device, period: Period, age: Age) {
+  call_everything(key, other, period, age)
+}
+
+pub data Device { fleet: Text, serial: Int }
+
+// Each function is then proved for all arguments, and not just for these. Add any new one here.
+fn call_everything<K: Key + Copy + Owned>(key: K, other: K, period: Period, age: Age) {
+  var activity = Table<K>.new()
+  _ = unfinished_event_keeps_averages(edit activity, key, period, age)
+  event_moves_only_its_key(edit activity, key, period, other)
+  batch_leaves_no_cohort_late(edit activity, [Event { key, period }])
+
+  // Nothing below needs this lemma. Citing it is what has it proved for K.
+  proof status_follows_from_events(activity, key, period)
+
+  activity.finish_through(period)
+  _ = activity.key_count()
+  _ = activity.was_active(key, period)
+  _ = activity.cohort_of(key)
+  _ = activity.status_of(key, period)
+  _ = report.retention(activity, age, number_of)
+  _ = report.breakdown(activity, period, period, number_of)
+}
+
+fn number_of(period: Period) -> Text { "{period}" }
+
 // Whatever happens in an unfinished period, no average changes.
-pub fn unfinished_event_keeps_averages(
-  edit activity: Table<Text>,
-  key: Str,
+pub fn unfinished_event_keeps_averages<K: Key + Copy + Owned>(
+  edit activity: Table<K>,
+  key: K,
   period: Period,
   age: Age,
 ) -> Bool {
@@ -23,7 +64,12 @@ pub fn unfinished_event_keeps_averages(
 }
 
 // An event can only move its own key, and only to an earlier cohort.
-pub fn event_moves_only_its_key(edit activity: Table<Text>, key: Str, period: Period, other: Str) {
+pub fn event_moves_only_its_key<K: Key + Copy + Owned>(
+  edit activity: Table<K>,
+  key: K,
+  period: Period,
+  other: K,
+) {
   claim activity.cohort_of(key) == min(period, (old activity).cohort_of(key) else period)
   claim other == key or activity.cohort_of(other) == (old activity).cohort_of(other)
 
@@ -31,7 +77,10 @@ pub fn event_moves_only_its_key(edit activity: Table<Text>, key: Str, period: Pe
 }
 
 // However a batch is ordered, no key ends up in a cohort that's later than one of its events.
-pub fn batch_leaves_no_cohort_late(edit activity: Table<Text>, events: List<Event<Text>>) {
+pub fn batch_leaves_no_cohort_late<K: Key + Copy + Owned>(
+  edit activity: Table<K>,
+  events: List<Event<K>>,
+) {
   claim every event in events {
     activity.cohort_of(event.key) is some(cohort) and cohort <= event.period
   }
@@ -41,7 +90,11 @@ pub fn batch_leaves_no_cohort_late(edit activity: Table<Text>, events: List<Even
 }
 
 // A key's status follows from its events alone, so the order in which they arrived can't matter.
-pub proof fn status_follows_from_events(activity: Table<Text>, key: Text, period: Period) {
+pub proof fn status_follows_from_events<K: Key + Copy + Owned>(
+  activity: Table<K>,
+  key: K,
+  period: Period,
+) {
   spec status = activity.status_of(key, period)
   spec is_active = activity.was_active(key, period)
   spec was_just_active = Period.of(period - 1) is some(before) and activity.was_active(key, before)
@@ -54,11 +107,3 @@ pub proof fn status_follows_from_events(activity: Table<Text>, key: Text, period
   claim (status == :returning) == (is_active and was_ever_active and not was_just_active)
   claim (status == :lapsed) == (not is_active and was_just_active)
 }
-
-// Has the reports proved along with the table that they read.
-pub fn both_reports(activity: Table<Text>, first: Period, last: Period, max_age: Age) -> Text {
-  report.retention(activity, max_age, number_of)
-    + report.breakdown(activity, first, last, number_of)
-}
-
-fn number_of(period: Period) -> Text { "{period}" }
