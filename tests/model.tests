@@ -1,6 +1,7 @@
 // Compares the package with a plain list of events, which is searched afresh for every answer.
 import cohorts { Breakdown, Event, Retention, Row, Status, Table }
 
+// The model numbers its four keys, and each test gives the table a real key for each number.
 type Device = Int where 0 <= it < 4
 
 const devices: List<Int> = [0, 1, 2, 3]
@@ -72,12 +73,12 @@ fn Model.average_retention(self, age: Int) -> Retention? {
   Retention { retained: outcomes.count(stayed => stayed), size: outcomes.size, is_finished: true }
 }
 
-fn expect_agreement(activity: Table<Int>, model: Model) {
+fn expect_agreement<K: Key + Copy + Owned>(activity: Table<K>, keys: [K], model: Model) {
   first_periods = devices.filter_map(key => model.cohort_of(key))
   expect activity.key_count() == first_periods.size
   expect activity.cohorts().map(cohort => Int(cohort)) == Set.of(first_periods).keys().sorted()
   for key in devices {
-    expect activity.cohort_of(key).map(cohort => Int(cohort)) == model.cohort_of(key)
+    expect activity.cohort_of(keys[key]).map(cohort => Int(cohort)) == model.cohort_of(key)
   }
 
   for max_age in [0, 3] { expect activity.rows(max_age) == model.rows(max_age) }
@@ -85,8 +86,8 @@ fn expect_agreement(activity: Table<Int>, model: Model) {
   for period in periods + [-3, 3, 4, 65, 128] {
     expect activity.breakdown(period) == model.breakdown(period)
     for key in devices {
-      expect activity.was_active(key, period) == model.was_active(key, period)
-      expect activity.status_of(key, period) == model.status_of(key, period)
+      expect activity.was_active(keys[key], period) == model.was_active(key, period)
+      expect activity.status_of(keys[key], period) == model.status_of(key, period)
     }
   }
 
@@ -98,16 +99,20 @@ fn expect_agreement(activity: Table<Int>, model: Model) {
   }
 }
 
-test "every answer agrees with a plain list of events" (steps: List<Step>) {
-  var activity = Table<Int>.new(), model = Model {}
+fn take_steps<K: Key + Copy + Owned>(keys: [K], steps: [Step]) {
+  var activity = Table<K>.new(), model = Model {}
   for step in steps {
     match step {
       :record(key, pick) => {
-        activity.record(key, periods[pick])
+        activity.record(keys[key], periods[pick])
         model.events.push((key, periods[pick]))
       }
       :record_all(batch) => {
-        activity.record_all(batch.map(((key, pick)) => Event<Int> { key, period: periods[pick] }))
+        activity.record_all(batch.map(((key, pick)) => Event<K> {
+          key: keys[key],
+          period: periods[pick],
+        }))
+
         for (key, pick) in batch { model.events.push((key, periods[pick])) }
       }
       :finish(pick) => {
@@ -116,6 +121,30 @@ test "every answer agrees with a plain list of events" (steps: List<Step>) {
       }
     }
 
-    expect_agreement(activity, model)
+    expect_agreement(activity, keys, model)
   }
+}
+
+test "every answer agrees with a plain list of events" (steps: List<Step>) {
+  take_steps(devices, steps)
+}
+
+test "so it does with Text keys that nearly match" (steps: List<Step>) {
+  take_steps<Text>(["", "ann", "Ann", "ann "], steps)
+}
+
+test "so it does with tuple keys that share their parts" (steps: List<Step>) {
+  take_steps<(Int, Int)>([(1, 1), (1, 2), (2, 1), (2, 2)], steps)
+}
+
+data Account { team: Text, name: Text, seat: Int? = none }
+
+test "so it does with record keys that share their fields" (steps: List<Step>) {
+  accounts = [
+    Account { team: "a", name: "bc" },
+    Account { team: "ab", name: "c" },
+    Account { team: "a", name: "c" },
+    Account { team: "a", name: "c", seat: 0 },
+  ]
+  take_steps(accounts, steps)
 }
