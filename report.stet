@@ -62,8 +62,20 @@ pub fn breakdown<K: Key + Copy + Owned>(
 }
 
 fn percent(cell: Retention) -> Text {
-  tenths = cell.retained.mul_div(1000, cell.size, :half_even) else panic("a share is at most 100%")
+  tenths = tenths_of_percent(cell)
   "{unfinished_mark(cell.is_finished)}{tenths / 10}.{tenths % 10}%"
+}
+
+fn tenths_of_percent(cell: Retention) -> Int {
+  // It's the nearest tenth, and of two that are as near, the even one.
+  spec twice_error = 2 * (result * cell.size - 1000 * cell.retained)
+  claim -cell.size <= twice_error <= cell.size
+  claim if twice_error == cell.size or twice_error == -cell.size { result % 2 == 0 }
+
+  // No share prints as negative, or as more than 100%.
+  claim 0 <= result <= 1000
+
+  cell.retained.mul_div(1000, cell.size, :half_even) else panic("a share is at most 100%")
 }
 
 fn unfinished_mark(is_finished: Bool) -> Str {

@@ -33,3 +33,34 @@ test "with nothing to show, there's only a heading" {
   expect retention(Table<Int>.new(), 9, week) == "cohort  size\n"
   expect breakdown(fleet(), 3, 2, week).lines().size == 1
 }
+
+fn percent_of(retained: Int, size: Int) -> Text {
+  percent(Retention { retained, size, is_finished: true })
+}
+
+test percent_of {
+  // These are ties, which go to the even tenth.
+  1, 16                                => "6.2%"
+  3, 16                                => "18.8%"
+  1, 2000                              => "0.0%"
+  1999, 2000                           => "100.0%"
+  // These are just off a tie.
+  6251, 100_000                        => "6.3%"
+  18_749, 100_000                      => "18.7%"
+  9996, 10_000                         => "100.0%"
+  0, 1                                 => "0.0%"
+  Int.max_value() / 2, Int.max_value() => "50.0%"
+}
+
+test "ties go to even in the rows and in the averages" {
+  var activity = Table<Int>.new()
+  for device in 0..16 { activity.record(device, 1) }
+  activity.record(0, 2)
+  for device in 0..3 { activity.record(device, 3) }
+  activity.finish_through(3)
+  expect retention(activity, 2, week).lines() == [
+    "cohort   size   age 0  age 1  age 2",
+    "W1         16  100.0%   6.2%  18.8%",
+    "average        100.0%   6.2%  18.8%",
+  ]
+}
