@@ -19,6 +19,28 @@ test "unfinished cells are marked, and left out of the averages" {
   ]
 }
 
+test "the report stops at the age that was asked for" {
+  expect retention(fleet(), 0, week).lines() == [
+    "cohort   size   age 0",
+    "W1          3  100.0%",
+    "W2          1  100.0%",
+    "average        100.0%",
+  ]
+  expect retention(fleet(), 1, week).lines()[0].ends_with("age 1")
+  expect retention(fleet(), each(2, Int.max_value()), week) == retention(fleet(), 9, week)
+}
+
+test "an event far in the future lengthens the report only as far as that age" {
+  var activity = fleet()
+  activity.record(1, 1 << 40)
+  expect retention(activity, 3, week).lines() == [
+    "cohort   size   age 0    age 1   age 2  age 3",
+    "W1          3  100.0%    33.3%  *66.7%  *0.0%",
+    "W2          1  100.0%  *100.0%   *0.0%  *0.0%",
+    "average        100.0%    33.3%       -      -",
+  ]
+}
+
 test "a breakdown has a line for each period that was asked for" {
   expect breakdown(fleet(), 0, 3, week).lines() == [
     "period  active  new  continuing  returning  lapsed  net",

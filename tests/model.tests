@@ -1,5 +1,6 @@
 // Compares the package with a plain list of events, which is searched afresh for every answer.
-import cohorts { Breakdown, Event, Retention, Row, Status, Table }
+import cohorts { Breakdown, Event, Period, Retention, Row, Status, Table }
+import cohorts/report
 
 // The model numbers its four keys, and each test gives the table a real key for each number.
 type Device = Int where 0 <= it < 4
@@ -73,6 +74,50 @@ fn Model.average_retention(self, age: Int) -> Retention? {
   Retention { retained: outcomes.count(stayed => stayed), size: outcomes.size, is_finished: true }
 }
 
+// The reports are compared word by word. report.tests has their spacing.
+fn Model.retention_report(self, max_age: Int) -> List<Text> {
+  rows = @rows(max_age)
+  var heading = "cohort size", averages = "average"
+  for age in 0..=max_age {
+    if not rows.any(row => age < row.by_age.size) { break }
+    heading.add(" age {age}")
+    averages.add(" {@average_retention(age).map(percent) else "-"}")
+  }
+
+  if rows.is_empty() { return [heading] }
+  lines = rows.map(row => "P{row.cohort} {row.size} {row.by_age.map(percent).join(" ")}")
+  [heading] + lines + [averages]
+}
+
+fn Model.breakdown_line(self, period: Int) -> Text {
+  keys = @breakdown(period)
+  mark = if keys.is_finished { "" } else { "*" }
+  net = keys.active - @breakdown(period - 1).active
+  "P{period}{mark} {keys.active} {keys.new} {keys.continuing} {keys.returning} {keys.lapsed} {net}"
+}
+
+// No share of four keys or fewer is a tie.
+fn percent(cell: Retention) -> Text {
+  mark = if cell.is_finished { "" } else { "*" }
+  "{mark}{(100.0 * F64(cell.retained) / F64(cell.size)).to_fixed(1)}%"
+}
+
+fn name_of(period: Period) -> Text { "P{period}" }
+
+fn single_spaced(text: Str) -> List<Text> {
+  text.lines().map(line => line.words().list().join(" "))
+}
+
+fn expect_same_reports<K: Key + Copy + Owned>(activity: Table<K>, model: Model) {
+  for max_age in [0, 1, 3, 64] {
+    expect single_spaced(report.retention(activity, max_age, name_of))
+      == model.retention_report(max_age)
+  }
+
+  expect single_spaced(report.breakdown(activity, -3, 3, name_of))[1..]
+    == List.filled_by(7, at => model.breakdown_line(at - 3))
+}
+
 fn expect_agreement<K: Key + Copy + Owned>(activity: Table<K>, keys: [K], model: Model) {
   first_periods = devices.filter_map(key => model.cohort_of(key))
   expect activity.key_count() == first_periods.size
@@ -123,6 +168,8 @@ fn take_steps<K: Key + Copy + Owned>(keys: [K], steps: [Step]) {
 
     expect_agreement(activity, keys, model)
   }
+
+  expect_same_reports(activity, model)
 }
 
 test "every answer agrees with a plain list of events" (steps: List<Step>) {
