@@ -130,6 +130,14 @@ pub fn Table.record_all(edit self, take events: List<Event<K>>) {
 
   claim @last_finished == old @last_finished
 
+  // Moving is the slow part. A key only ever moves out of the cohort that it had before the batch,
+  // so a new key never moves, and a known one moves at most once.
+  claim before Table<K>.record(table, key, period) {
+    if table.cohort_of(key) is some(cohort) and period < cohort {
+      (old self).cohort_of(key) == cohort
+    }
+  }
+
   events.sort_by_int(event => event.period)
   for at, event in events {
     invariant @last_finished == old @last_finished

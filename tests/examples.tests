@@ -148,6 +148,20 @@ test "a batch takes ten years of days, newest first" {
   expect activity.breakdown(3649).continuing == 20
 }
 
+// In any order but oldest first, this takes billions of steps, and runs out of time.
+test "a long batch is quick, whichever way it runs" {
+  count = 200_000
+  step = each(1, -1, 7919)  // The last one visits every period, out of order.
+  events = List.filled_by(count, at => Event<Int> { key: 1, period: (at * step).floor_mod(count) })
+
+  var activity = Table<Int>.new()
+  activity.record(1, count)
+  activity.record_all(events)
+  expect activity.cohorts() == [0]
+  expect activity.retention(0, count)?.retained == 1
+  expect activity.status_of(1, count) == :continuing
+}
+
 test "rows run to the latest period, or to the age that was asked for" {
   var activity = subscribers()
   expect retained_by_row(activity, Int.max_value()) == [[3, 1, 2, 1], [1, 1, 0]]
