@@ -236,14 +236,7 @@ pub fn Table.breakdown(self, period: Period) -> Breakdown {
   // Both differences are counts of keys, so neither is negative.
   prove active - new - continuing == @count_with_status(:returning, period)
   prove active_before - continuing == @count_with_status(:lapsed, period)
-  Breakdown {
-    active,
-    new,
-    continuing,
-    returning: active - new - continuing,
-    lapsed: active_before - continuing,
-    is_finished: @is_finished(period),
-  }
+  breakdown_of(active, active_before, new, continuing, @is_finished(period))
 }
 
 // Returns the periods in which some key was new, earliest first.
@@ -268,13 +261,15 @@ pub fn Table.retention(self, cohort: Period, age: Age) -> Retention? {
   // Every cohort starts whole.
   claim if age == 0 and result is some(found) { found.retained == found.size }
 
-  size = @totals.cohort_sizes.get(cohort)
-  if size == 0 { return none }
-  Retention {
-    retained: @totals.retained.get((cohort, age)),
-    size,
-    is_finished: @has_finished_age(cohort, age),
-  }
+  if @totals.cohort_sizes.get(cohort) == 0 { return none }
+  @cell(cohort, age)
+}
+
+fn Table.cell(self, cohort: Period, age: Age) -> Retention {
+  proved require @count_with_status(:new, cohort) > 0
+
+  retained = @totals.retained.get((cohort, age))
+  retention_of(retained, @totals.cohort_sizes.get(cohort), @has_finished_age(cohort, age))
 }
 
 // Returns the whole retention table, earliest cohort first. Each row runs to `latest_period`, or
@@ -295,12 +290,9 @@ pub fn Table.rows(self, max_age: Age) -> List<Row> {
   }
 
   latest = @latest_period() else return []
+  prove every cohort in @cohorts() { cohort <= latest }
   @cohorts().map(cohort => {
-    last_age = min(max_age, latest - cohort)
-    by_age = List.filled_by(
-      last_age + 1,
-      age => @retention(cohort, age) else panic("a cohort that's listed has keys"),
-    )
+    by_age = List.filled_by(row_length(cohort, latest, max_age), age => @cell(cohort, age))
     Row { cohort, size: @totals.cohort_sizes.get(cohort), by_age }
   })
 }
@@ -335,13 +327,56 @@ pub fn Table.average_retention(self, age: Age) -> Retention? {
     prove cohort_size == @totals.cohort_sizes.get(cohort)
     prove cohort_size == @count_with_status(:new, cohort)
     prove @totals.retained.get((cohort, age)) == @count_retained(cohort, age)
+    prove 0 <= retained <= size <= @histories.size
+    prove 0 <= @count_retained(cohort, age) <= cohort_size <= @histories.size
     if not @has_finished_age(cohort, age) { continue }
-    retained += @totals.retained.get((cohort, age))
-    size += cohort_size
+    add_keys(edit retained, @totals.retained.get((cohort, age)))
+    add_keys(edit size, cohort_size)
   }
 
   if size == 0 { return none }
-  Retention { retained, size, is_finished: true }
+  retention_of(retained, size, is_finished: true)
+}
+
+// The arithmetic below is only safe because of a table's claims, so keep it out of Table's methods.
+// A user's build checks generic code again without the claims, and refuses a guard there that needs
+// them. test/user-project.sh would catch that.
+
+fn breakdown_of(
+  active: Int,
+  active_before: Int,
+  new: Int,
+  continuing: Int,
+  is_finished: Bool,
+) -> Breakdown {
+  proved require new >= 0 and 0 <= continuing <= active_before and new + continuing <= active
+
+  Breakdown {
+    active,
+    new,
+    continuing,
+    returning: active - new - continuing,
+    lapsed: active_before - continuing,
+    is_finished,
+  }
+}
+
+fn retention_of(retained: Int, size: Int, is_finished: Bool) -> Retention {
+  proved require 0 <= retained <= size and size > 0
+
+  Retention { retained, size, is_finished }
+}
+
+fn row_length(cohort: Period, latest: Period, max_age: Age) -> Age {
+  proved require cohort <= latest
+
+  min(max_age, latest - cohort) + 1
+}
+
+fn add_keys(edit total: Int, keys: Int) {
+  proved require Int.min_value() <= total + keys <= Int.max_value()
+
+  total += keys
 }
 
 // The claims above compare the totals with these counts, which look at every key.
