@@ -50,7 +50,11 @@ pub data Retention { retained: Int, size: Int, is_finished: Bool }
   where 0 <= retained <= size and size > 0
 
 // Returns the share that was retained, from 0 to 1.
-pub fn Retention.rate(self) -> F64 { F64(@retained) / F64(@size) }
+pub fn Retention.rate(self) -> F64 {
+  claim 0.0 <= result <= 1.0
+
+  F64(@retained) / F64(@size)
+}
 
 // One cohort's line in the retention table. `by_age[0]` is the cohort's own period.
 pub data Row { cohort: Period, size: Int, by_age: List<Retention> }
@@ -78,6 +82,7 @@ pub type Table<K: Key + Copy + Owned> {
 
 pub fn Table.new() -> Table<K> {
   claim result.last_finished is none
+  claim result.key_count() == 0
   claim every key: K {
     every period: Period { not result.was_active(key, period) }
   }
@@ -96,6 +101,9 @@ pub fn Table.record(edit self, key: K, period: Period) {
         == ((other == key and at == period) or (old self).was_active(other, at))
     }
   }
+
+  // A key is counted at its first event, and never again.
+  claim @key_count() == (old self).key_count() + Int((old self).cohort_of(key) is none)
 
   // A repeat changes nothing.
   claim if (old self).was_active(key, period) { identical(self, old self) }

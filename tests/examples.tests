@@ -162,6 +162,20 @@ test "a long batch is quick, whichever way it runs" {
   expect activity.status_of(1, count) == :continuing
 }
 
+// If an answer visited the keys, this would take billions of steps too.
+test "answers are quick, however many keys there are" {
+  count = 100_000
+  var activity = Table<Int>.new()
+  activity.finish_through(1)
+  for key in 0..count {
+    activity.record(key, 1)
+    size = key + 1
+    expect activity.key_count() == size and activity.breakdown(2).lapsed == size
+    expect activity.rows(0)[0].size == size and activity.retention(1, 0)?.retained == size
+    expect activity.average_retention(0)?.size == size
+  }
+}
+
 test "rows run to the latest period, or to the age that was asked for" {
   var activity = subscribers()
   expect retained_by_row(activity, Int.max_value()) == [[3, 1, 2, 1], [1, 1, 0]]

@@ -7,6 +7,13 @@ const edges: List<Period> = [-last_period, 1 - last_period, 0, last_period - 1, 
 
 fn number_of(period: Period) -> Text { "{period}" }
 
+test "a number from outside is accepted just as far as README.md says" {
+  expect Period.of(each(last_period, -last_period)) is not none
+  expect Period.of(each(1 << 62, -(1 << 62))) is none
+  expect Age.of(each(0, Int.max_value())) is not none
+  expect Age.of(-1) is none
+}
+
 test "a key can be active in any two periods, in either order" {
   one = each(edges)
   other = each(edges)
