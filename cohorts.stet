@@ -52,6 +52,7 @@ pub data Retention { retained: Int, size: Int, is_finished: Bool }
 // Returns the share that was retained, from 0 to 1.
 pub fn Retention.rate(self) -> F64 {
   claim 0.0 <= result <= 1.0
+  claim (result * F64(@size) - F64(@retained)).abs() <= 1e-14 * F64(@size)
 
   F64(@retained) / F64(@size)
 }

@@ -51,6 +51,26 @@ test "a breakdown has a line for each period that was asked for" {
   ]
 }
 
+test "a year of days is shown whole, with counts in the thousands" {
+  var activity = Table<Int>.new()
+  for device in 0..2000 { activity.record(device, 0) }
+  for day in 1..=365 { activity.record(-day, day) }
+  for device in 0..1500 { activity.record(device, 365) }
+  activity.finish_through(365)
+
+  lines = retention(activity, 365, week).lines().map(line => line.words().list())
+  expect lines.size == 368
+  expect lines[0].last() == "365"
+  expect lines[1][..2] == ["W0", "2000"] and lines[1].size == 368 and lines[1].last() == "75.0%"
+  expect lines[366] == ["W365", "1", "100.0%"]
+  expect lines[367].size == 367 and lines[367].last() == "75.0%"
+
+  days = breakdown(activity, 0, 365, week).lines().map(line => line.words().list())
+  expect days.size == 367
+  expect days[2] == ["W1", "1", "1", "0", "0", "2000", "-1999"]
+  expect days[366] == ["W365", "1501", "1", "0", "1500", "1", "1500"]
+}
+
 test "with nothing to show, there's only a heading" {
   expect retention(Table<Int>.new(), 9, week) == "cohort  size\n"
   expect breakdown(fleet(), 3, 2, week).lines().size == 1

@@ -76,6 +76,12 @@ test "retention counts a cohort's keys that were active at an age, even after a 
   expect activity.retention(3, 0) is none
 }
 
+test "a rate is the share that was retained, whether or not its period is finished" {
+  is_finished = each(false, true)
+  expect Retention { retained: 0, size: 7, is_finished }.rate() == 0.0
+  expect Retention { retained: 3000, size: 4000, is_finished }.rate() == 0.75
+}
+
 test "a key that moves to an earlier cohort takes all its activity along" {
   var activity = subscribers()
   activity.record("bob", 0)
