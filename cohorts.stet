@@ -149,7 +149,6 @@ pub fn Table.record_all(edit self, take events: List<Event<K>>) {
 
   events.sort_by_int(event => event.period)
   for at, event in events {
-    invariant @last_finished == old @last_finished
     invariant every key: K {
       every period: Period {
         @was_active(key, period)

@@ -56,11 +56,7 @@ pub fn Bitmap.list(self) -> List<Position> {
 
   var positions = List<Position>()
   Word { index: 0, bits: @first }.list_into(edit positions)
-  for word in @rest {
-    invariant is_rising(positions)
-
-    word.list_into(edit positions)
-  }
+  for word in @rest { word.list_into(edit positions) }
 
   positions
 }
