@@ -10,6 +10,8 @@
   than a small one. It isn't the mean of the cohorts' percentages.
 - **How long is a key lapsed?** Here only in the first period that it misses, so that lapsed keys
   are that period's losses. After that it has no status until it returns.
+- **Should a table too large for memory be refused?** Here it isn't, since any limit would be made
+  up. The caller's `max_age` or range of periods decides the size, and a huge one can use up memory.
 - **How short is a "short" bitmap?** Here it isn't a limit. One word holds a key's first 64 periods,
   and a longer history takes more words.
 
@@ -21,6 +23,8 @@
    behind, and no cohort retains more keys than it has.
 5. An unfinished period has no effect on a retention average.
 6. A period's gains less its losses are the change in active keys since the period before.
+7. No key, and no valid period or age, makes the table or a report panic.
+8. A batch moves no key more than once, however it's ordered.
 
 ## Other rules
 - A finished period with no events counts in the averages, as one in which nobody was retained.

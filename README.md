@@ -67,17 +67,44 @@ Moving a key to an earlier cohort takes time in proportion to its active periods
 that runs newest first to `record_all`. A table lives in memory: to restore one, record its events
 again.
 
+A row is as long as you let it be. If dates come from outside, give `rows` and `report.retention` a
+`max_age` that you could show, since one event far in the future lengthens every row that far, and a
+huge one runs out of memory. The same goes for the range that you give `report.breakdown`.
+
+Your first `stet prove` or `stet release` proves the package's arithmetic again for your type of
+key. That took about 15 seconds on four cores, and it saves a few files in your proofs/found/.
+
 ## What's proved
-- Every event is kept, none is made up, and a repeat changes nothing.
+- Every event is kept, alone or in a batch, none is made up, and a repeat changes nothing. A key's
+  first event adds one to `key_count()`, and its others don't.
 - A key's cohort is its earliest period, and its status is as the table above says, in whatever
-  order its events arrived. An event moves no other key.
+  order its events arrived. An event moves no other key, and a batch moves no key more than once.
 - Every count in a breakdown, a row or an average equals a fresh count of the keys. A cohort starts
   whole, and never retains more keys than it has.
 - New, continuing and returning keys add up to the active keys. Gains less losses are the change in
   active keys since the period before.
 - An average covers exactly the keys whose cohort has finished that age. An event in an unfinished
-  period changes no average, and no event finishes a period.
+  period changes no average, no event finishes a period, and a finished period never reopens.
+- `rate()` is from 0 to 1, and is the share that was retained, apart from a float's rounding. The
+  reports round a share to the nearest tenth of a percent, with ties to even.
+- No call panics, in the table or the reports, for any key and any valid period or age.
 
-The proofs are checked for Text keys, and are about calls that return. With Int keys, the answers
-are tested against a plain list of events. `rate()`, `key_count()` and the text reports are only
-tested.
+**Where the proofs stop**
+- They're checked for four types of key: Text, Int, `(Text, Int)`, and a record of a Text and an
+  Int. They assume the claims of Stet's standard library.
+- They don't cover time, running out of memory, or a panic in the function that you pass to name
+  the periods.
+- To rule out panics in your own calls, write `claim never panics` on the function that makes them.
+  A `must not panic` in your file is refused, since Stet doesn't use this package's proofs for it.
+
+**Checked at run time:** that a period or an age that you pass is valid, and that a `Retention` or a
+`Breakdown` that you make yourself meets its `where`. One that doesn't panics.
+
+**Only tested**
+- The text of the reports: which lines and columns they have, which figure goes where, and how it's
+  written. They're compared with examples, and with a plain list of events. So are the table's
+  answers, with Text, Int, tuple and record keys.
+- That a long batch is quick in any order, that no count visits the keys, and that a bitmap stays
+  short. The times and the memory above were measured by hand.
+- That a new project can add the package with no warning of panics, run the example above, and be
+  released with its own type of key.
