@@ -71,8 +71,9 @@ A row is as long as you let it be. If dates come from outside, give `rows` and `
 `max_age` that you could show, since one event far in the future lengthens every row that far, and a
 huge one runs out of memory. The same goes for the range that you give `report.breakdown`.
 
-Your first `stet prove` or `stet release` proves the package's arithmetic again for your type of
-key. That took about 15 seconds on four cores, and it saves a few files in your proofs/found/.
+`stet add` checks the proof that the package never panics, and your first `stet prove` or
+`stet release` proves its arithmetic again for your type of key. On four cores with an empty cache,
+each took up to 45 seconds. The second may save a few files in your proofs/found/.
 
 ## What's proved
 - Every event is kept, alone or in a batch, none is made up, and a repeat changes nothing. A key's
@@ -106,5 +107,5 @@ key. That took about 15 seconds on four cores, and it saves a few files in your 
   answers, with Text, Int, tuple and record keys.
 - That a long batch is quick in any order, that no count visits the keys, and that a bitmap stays
   short. The times and the memory above were measured by hand.
-- That a new project can add the package with no warning of panics, run the example above, and be
-  released with its own type of key.
+- That a new project can add the package with no warning of panics, and release the example above.
+  slow/own-key.sh, which is run by hand, does that with another type of key.

@@ -15,56 +15,10 @@ if grep -i -e panic -e unproved "$work/added"; then
   exit 1
 fi
 
-# README.md's example prints what README.md shows.
+# README.md's example can be released, and prints what README.md shows.
 readme_block() { sed -n "/^\`\`\`$1\$/,/^\`\`\`\$/p" "$package/README.md" | sed '1d;$d'; }
 readme_block stet > src/main.stet
 readme_block text > "$work/expected"
-stet run > "$work/printed"
-diff "$work/expected" "$work/printed"
-
-# With a kind of key that the package has never seen, a user can release a program, and can prove
-# that their calls never panic.
-cat > src/main.stet <<'END'
-import local/cohorts { Event, Table }
-import local/cohorts/report
-
-type Plan = free | paid(Int)
-data Account { id: u32, plan: Plan, tags: List<Text> }
-
-fn main() {
-  claim never panics
-
-  free = Account { id: 1, plan: :free, tags: [] }
-  paid = Account { id: 1, plan: :paid(5), tags: ["trial"] }
-  var activity = Table<Account>.new()
-  activity.record_all([Event { key: free, period: 2 }, Event { key: paid, period: 2 }])
-  activity.record(paid, 1)
-  activity.finish_through(2)
-
-  Console.print(report.retention(activity, 1, period => "{period}"))
-  Console.print(report.breakdown(activity, 2, 2, period => "{period}"))
-  Console.print("keys: {activity.key_count()}, rows: {activity.rows(0).size}")
-  Console.print("cohort: {activity.cohort_of(paid) else 0}, net: {activity.breakdown(3).net_change()}")
-  Console.print("rate: {activity.retention(1, 1)?.rate() else 0.0}")
-  Console.print("pooled: {activity.average_retention(0)?.size else 0}")
-  Console.print("new: {activity.status_of(free, 2) == :new}, seen: {activity.was_active(free, 1)}")
-}
-END
-stet fmt
 stet release
 out/main > "$work/printed"
-diff - "$work/printed" <<'END'
-cohort   size   age 0   age 1
-1           1  100.0%  100.0%
-2           1  100.0%
-average        100.0%  100.0%
-
-period  active  new  continuing  returning  lapsed  net
-2            2    1           1          0       0    1
-
-keys: 2, rows: 2
-cohort: 1, net: -2
-rate: 1
-pooled: 2
-new: true, seen: false
-END
+diff "$work/expected" "$work/printed"
