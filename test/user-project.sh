@@ -1,6 +1,5 @@
 #!/bin/sh
-# Adds the package to a new project, as a user would. Its generic code is checked again there, so a
-# change can pass the package's own proofs and still stop every user's release.
+# Adds the package to a new project, as a user would. slow/user-release.sh goes on to a release.
 set -eu
 
 package=$PWD
@@ -15,10 +14,9 @@ if grep -i -e panic -e unproved "$work/added"; then
   exit 1
 fi
 
-# README.md's example can be released, and prints what README.md shows.
+# README.md's example prints what README.md shows.
 readme_block() { sed -n "/^\`\`\`$1\$/,/^\`\`\`\$/p" "$package/README.md" | sed '1d;$d'; }
 readme_block stet > src/main.stet
 readme_block text > "$work/expected"
-stet release
-out/main > "$work/printed"
+stet run > "$work/printed"
 diff "$work/expected" "$work/printed"

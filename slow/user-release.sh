@@ -1,6 +1,9 @@
 #!/bin/sh
 # With a kind of key that the package has never seen, a user can release a program, and can prove
 # that their calls never panic. Run this from the package's folder.
+#
+# A release checks the package's generic code again, so a change can pass the package's own proofs
+# and still stop every user's release.
 set -eu
 
 package=$PWD
