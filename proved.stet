@@ -37,11 +37,20 @@ fn call_everything<K: Key + Copy + Owned>(key: K, other: K, period: Period, age:
   // Nothing below needs this lemma. Citing it is what has it proved for K.
   proof status_follows_from_events(activity, key, period)
 
+  activity.record(key, period)
+  activity.record_all([Event { key: other, period }])
   activity.finish_through(period)
+  _ = activity.is_finished(period)
+  _ = activity.latest_period()
   _ = activity.key_count()
   _ = activity.was_active(key, period)
   _ = activity.cohort_of(key)
   _ = activity.status_of(key, period)
+  _ = activity.breakdown(period)
+  _ = activity.cohorts()
+  _ = activity.retention(period, age)
+  _ = activity.rows(age)
+  _ = activity.average_retention(age)
   _ = report.retention(activity, age, number_of)
   _ = report.breakdown(activity, period, period, number_of)
 }
