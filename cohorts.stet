@@ -199,7 +199,11 @@ pub fn Table.latest_period(self) -> Period? {
 }
 
 // Returns the number of different keys that have been recorded.
-pub fn Table.key_count(self) -> Int { @histories.size }
+pub fn Table.key_count(self) -> Int {
+  claim result == @histories.values().count(known => known.was_active(known.cohort))
+
+  @histories.size
+}
 
 pub fn Table.was_active(self, key: K, period: Period) -> Bool {
   @histories.get(key) is some(known) and known.has(period)
