@@ -107,5 +107,6 @@ each took up to 45 seconds. The second may save a few files in your proofs/found
   answers, with Text, Int, tuple and record keys.
 - That a long batch is quick in any order, that no count visits the keys, and that a bitmap stays
   short. The times and the memory above were measured by hand.
-- That a new project can add the package with no warning of panics, and run the example above.
-  slow/user-release.sh, which is run by hand, checks that it can be released with its own type of key.
+- That a new project can add the package with no warning of panics, finds no guard in it that would
+  stop a release, and can run the example above. slow/user-release.sh, which is run by hand, makes
+  a release with its own type of key.

@@ -352,7 +352,7 @@ pub fn Table.average_retention(self, age: Age) -> Retention? {
 
 // The arithmetic below is only safe because of a table's claims, so keep it out of Table's methods.
 // A user's build checks generic code again without the claims, and refuses a guard there that needs
-// them. Only slow/user-release.sh would catch that.
+// them. test/user-project.sh catches that.
 
 fn breakdown_of(
   active: Int,

@@ -14,6 +14,17 @@ if grep -i -e panic -e unproved "$work/added"; then
   exit 1
 fi
 
+# A user's release checks generic code again without the package's claims, and refuses a guard there
+# that needs them. The verdict of a check counts those guards, and takes seconds.
+for module in cohorts report; do
+  if ! stet check "deps/local.cohorts/$module.stet" 2>&1 | tee "$work/checked" |
+    grep -x 'check: passed\.' > /dev/null; then
+    cat "$work/checked"
+    echo "A user couldn't release a program that calls $module.stet."
+    exit 1
+  fi
+done
+
 # README.md's example prints what README.md shows.
 readme_block() { sed -n "/^\`\`\`$1\$/,/^\`\`\`\$/p" "$package/README.md" | sed '1d;$d'; }
 readme_block stet > src/main.stet
