@@ -10,10 +10,20 @@
   than a small one. It isn't the mean of the cohorts' percentages.
 - **How long is a key lapsed?** Here only in the first period that it misses, so that lapsed keys
   are that period's losses. After that it has no status until it returns.
+- **Can a key lapse in an unfinished period?** Here it can, so as a period opens, all of the last
+  one's keys are lapsed. A breakdown is marked as unfinished, but the answer of `status_of` isn't.
+  It could return none until the period is finished, and would then disagree with the breakdown.
 - **Should a table too large for memory be refused?** Here it isn't, since any limit would be made
-  up. The caller's `max_age` or range of periods decides the size, and a huge one can use up memory.
+  up. The caller's `max_age` or range of periods decides the size. So `rows(Int.max_value())` stops
+  the program if one event has a time in milliseconds for its period. The alternative is a limit on
+  cells that the caller can set, with which `rows` and the reports could fail.
+- **Must a log load quickly when it comes newest first, in pieces?** Here it doesn't: the time grows
+  with the square of a key's active periods, since the table is up to date after every call. Putting
+  moves off would mend that, but a read would then have to visit the keys that had moved.
 - **How short is a "short" bitmap?** Here it isn't a limit. One word holds a key's first 64 periods,
-  and a longer history takes more words.
+  and a longer history takes more words. They're in a sorted list, which is slow to fill from the
+  front once a key spans millions of periods. A Map isn't, but takes half as much memory again for
+  ordinary monthly keys.
 
 ## Rules that must always hold
 1. A key counts once in a period, however often it was active there, and no event is lost.

@@ -58,30 +58,41 @@ so check a number from outside with `Period.of(n)` or `Age.of(n)`.
 | returning | yes | no | yes |
 | lapsed | no | yes | yes |
 
+Until a period is finished, a key that just hasn't been seen yet counts as lapsed. So check
+`is_finished(period)` before you act on that status.
+
 ## What it costs
 A key's bitmap is one word for its first 64 periods, and grows only for later stretches of 64 in
 which it was active. No count has to visit the keys. In one run, 14 million events for a million Int
 keys over 24 periods took 1.5 seconds and 64 MB.
 
-Moving a key to an earlier cohort takes time in proportion to its active periods, so give a long log
-that runs newest first to `record_all`. A table lives in memory: to restore one, record its events
-again.
+**Load a long log oldest first, or in one call of `record_all`.** Moving a key to an earlier cohort
+takes time in proportion to its active periods, and each older batch moves it again. A year of days
+for 10,000 keys took under a second in either of those ways, and 22 seconds as a batch for each day,
+newest first.
+
+A batch is also slow if it puts many stretches of 64 periods in front of many that a key already
+has. That only shows once a key spans millions of periods: 100,000 in front of as many took 6
+seconds.
+
+A table lives in memory: to restore one, record its events again.
 
 A row is as long as you let it be. If dates come from outside, give `rows` and `report.retention` a
 `max_age` that you could show, since one event far in the future lengthens every row that far, and a
-huge one runs out of memory. The same goes for the range that you give `report.breakdown`.
+huge one runs out of memory, which stops your program. The same goes for the range that you give `report.breakdown`.
 
 `stet add` checks the proof that the package never panics, and your first `stet prove` or
-`stet release` proves its arithmetic again for your type of key. On four cores with an empty cache,
-each took up to 45 seconds. The second may save a few files in your proofs/found/.
+`stet release` proves its arithmetic again for each type of key that you use. On four cores with an
+empty cache, each took up to 50 seconds with one type. The second may save a few files in your
+proofs/found/.
 
 ## What's proved
 - Every event is kept, alone or in a batch, none is made up, and a repeat changes nothing. A key's
   first event adds one to `key_count()`, and its others don't.
 - A key's cohort is its earliest period, and its status is as the table above says, in whatever
   order its events arrived. An event moves no other key, and a batch moves no key more than once.
-- Every count in a breakdown, a row or an average equals a fresh count of the keys. A cohort starts
-  whole, and never retains more keys than it has.
+- `key_count()`, and every count in a breakdown, a row or an average, equals a fresh count of the
+  keys. A cohort starts whole, and never retains more keys than it has.
 - New, continuing and returning keys add up to the active keys. Gains less losses are the change in
   active keys since the period before.
 - An average covers exactly the keys whose cohort has finished that age. An event in an unfinished
@@ -105,8 +116,8 @@ each took up to 45 seconds. The second may save a few files in your proofs/found
 - The text of the reports: which lines and columns they have, which figure goes where, and how it's
   written. They're compared with examples, and with a plain list of events. So are the table's
   answers, with Text, Int, tuple and record keys.
-- That a long batch is quick in any order, that no count visits the keys, and that a bitmap stays
-  short. The times and the memory above were measured by hand.
+- That one long batch of consecutive periods is quick in any order, that no count visits the keys,
+  and that a bitmap stays short. The times and the memory above were measured by hand.
 - That a new project can add the package with no warning of panics, finds no guard in it that would
   stop a release, and can run the example above. slow/user-release.sh, which is run by hand, makes
   a release with its own type of key.

@@ -92,8 +92,8 @@ pub fn Table.new() -> Table<K> {
 }
 
 // Records that a key was active in a period. If that's before its cohort, the key moves, which
-// takes time in proportion to its active periods. So use `record_all` for a log that runs newest
-// first.
+// takes time in proportion to its active periods. So give a log that runs newest first to
+// `record_all`, in one call.
 pub fn Table.record(edit self, key: K, period: Period) {
   // The event is kept, and no other is lost or made up.
   claim every other: K {
@@ -219,7 +219,8 @@ pub fn Table.cohort_of(self, key: K) -> Period? {
   @histories.get(key)?.cohort
 }
 
-// Returns none before a key's first period, and while it stays away after lapsing.
+// Returns none before a key's first period, and while it stays away after lapsing. Until the period
+// is finished, a key that just hasn't been seen yet is `:lapsed`.
 pub fn Table.status_of(self, key: K, period: Period) -> Status? {
   claim every status: Status {
     (result == status) == (@histories.get(key) is some(known) and known.has_status(status, period))
