@@ -1,29 +1,7 @@
 # Notes
 
 ## Open questions about the spec
-- **When is a period finished?** The spec doesn't say. Here the caller says so, with
-  `finish_through`. Guessing from the latest event would let one device with a wrong clock finish
-  every period at once.
-- **Does a finished period still take events?** Here it does, since a late event has to move its key
-  to the right cohort. So a finished figure can still be corrected.
-- **What is a retention average?** Here each key weighs the same, so a large cohort counts for more
-  than a small one. It isn't the mean of the cohorts' percentages.
-- **How long is a key lapsed?** Here only in the first period that it misses, so that lapsed keys
-  are that period's losses. After that it has no status until it returns.
-- **Can a key lapse in an unfinished period?** Here it can, so as a period opens, all of the last
-  one's keys are lapsed. A breakdown is marked as unfinished, but the answer of `status_of` isn't.
-  It could return none until the period is finished, and would then disagree with the breakdown.
-- **Should a table too large for memory be refused?** Here it isn't, since any limit would be made
-  up. The caller's `max_age` or range of periods decides the size. So `rows(Int.max_value())` stops
-  the program if one event has a time in milliseconds for its period. The alternative is a limit on
-  cells that the caller can set, with which `rows` and the reports could fail.
-- **Must a log load quickly when it comes newest first, in pieces?** Here it doesn't: the time grows
-  with the square of a key's active periods, since the table is up to date after every call. Putting
-  moves off would mend that, but a read would then have to visit the keys that had moved.
-- **How short is a "short" bitmap?** Here it isn't a limit. One word holds a key's first 64 periods,
-  and a longer history takes more words. They're in a sorted list, which is slow to fill from the
-  front once a key spans millions of periods. A Map isn't, but takes half as much memory again for
-  ordinary monthly keys.
+None.
 
 ## Rules that must always hold
 1. A key counts once in a period, however often it was active there, and no event is lost.
@@ -34,11 +12,44 @@
 5. An unfinished period has no effect on a retention average.
 6. A period's gains less its losses are the change in active keys since the period before.
 7. No key, and no valid period or age, makes the table or a report panic.
-8. A batch moves no key more than once, however it's ordered.
+8. A batch moves no key more than once, to another cohort or another segment, however it's ordered.
+9. Every key is in exactly one segment, so each count, added over all segments, is exactly the whole
+   table's. Naming segments changes no figure for the whole table.
+10. The same events give the same segments and figures, in any order and however they're batched.
+11. Every rule that holds for the whole table holds for any choice of segments.
 
 ## Other rules
+These eight were open questions, and the owner has settled them.
+- A period is finished when the caller says so, with `finish_through`, and never because of an event.
+- A finished period still takes events, so a finished figure can be corrected.
+- In a retention average each key weighs the same. It isn't the mean of the cohorts' percentages.
+- A key is lapsed only in the first period that it misses, and then has no status until it returns.
+- A key can lapse in an unfinished period. A breakdown is marked as unfinished, but the answer of
+  `status_of` isn't.
+- No table is refused for its size. The caller's `max_age` or range of periods decides that, and one
+  that's too large for memory stops the program.
+- A log that comes newest first, in pieces, may load slowly, in time that grows with the square of a
+  key's active periods. The table is up to date after every call.
+- A bitmap has no limit on its length. One word holds a key's first 64 periods, and the others are in
+  a sorted list, which may be slow to fill from the front once a key spans millions of periods.
+
+On periods and reports:
 - A finished period with no events counts in the averages, as one in which nobody was retained.
 - A finished period never reopens: finishing an earlier one changes nothing.
 - The latest period is the last that has an event or is finished. So one event far in the future
   lengthens every row as far as `max_age`, with unfinished cells, but changes no average.
 - Text reports round to a tenth of a percent, with ties to even, so 99.96% prints as 100.0%.
+
+On segments:
+- A key's segment is the name given in its cohort's period, compared exactly. Of several, the first
+  by code point wins, and any name beats none, even in a repeated event or a finished period.
+- A key that moves to an earlier cohort takes that period's name, even if it has none. A key that
+  changes segment takes its whole history along.
+- The unnamed segment is called by empty text, in events, in answers and in choices. It's listed
+  last. A segment with no keys isn't listed.
+- A choice pools its segments' keys. A segment chosen twice counts once, one with no keys adds
+  nothing, and choosing none counts no keys.
+- Finished periods and the latest period are the whole table's, whatever is chosen. A choice's
+  retention report has as many ages as its own earliest cohort's row.
+- The comparison has the ages of the whole table's retention report. Its "(none)" and "all" are only
+  labels, so a segment with one of those names has its own line, in its place by code point.
