@@ -8,7 +8,7 @@ pub module
 
 must not panic
 
-import ./src/history { History }
+import ./src/history { Figure, History }
 import ./src/totals { Totals }
 
 // The number of a month, a week or any other step of time, where the next one is 1 greater. It's
@@ -68,17 +68,8 @@ pub type Table<K: Key + Copy + Owned> {
   pub readonly last_finished: Period?,
 }
   // Each running total is what counting the keys again would give.
-  claim every cohort: Period {
-    @totals.cohort_sizes.get(cohort) == @count_with_status(:new, cohort)
-  }
-  claim every period: Period { @totals.active.get(period) == @count_active(period) }
-  claim every period: Period {
-    @totals.continuing.get(period) == @count_with_status(:continuing, period)
-  }
-  claim every cohort: Period {
-    every age: Age {
-      @totals.retained.get((cohort, age)) == @count_retained(cohort, age)
-    }
+  claim every figure: Figure {
+    @totals.get(figure) == @histories.values().count(known => known.counts_in(figure))
   }
 
 pub fn Table.new() -> Table<K> {
@@ -121,9 +112,13 @@ pub fn Table.record(edit self, key: K, period: Period) {
   }
 
   if edit @histories.get(key) is some(known) {
-    @totals.add_period(edit known, period)
+    if known.has(period) { return }
+    @totals.add_period(known, period)
+    known.add(period)
   } else {
-    @histories.set(key, @totals.add_key(period))
+    first = History.new(period)
+    @totals.add_key(first)
+    @histories.set(key, first)
   }
 }
 
@@ -241,10 +236,15 @@ pub fn Table.breakdown(self, period: Period) -> Breakdown {
   claim result.new + result.continuing + result.returning == result.active
   claim result.net_change() == @count_active(period) - @count_active(period - 1)
 
-  active = @totals.active.get(period)
-  active_before = if Period.of(period - 1) is some(before) { @totals.active.get(before) } else { 0 }
-  new = @totals.cohort_sizes.get(period)
-  continuing = @totals.continuing.get(period)
+  active = @totals.get(:active(period))
+  active_before = if Period.of(period - 1) is some(before) {
+    @totals.get(:active(before))
+  } else {
+    0
+  }
+
+  new = @totals.get(:new(period))
+  continuing = @totals.get(:continuing(period))
 
   // Both differences are counts of keys, so neither is negative.
   prove active - new - continuing == @count_with_status(:returning, period)
@@ -274,15 +274,15 @@ pub fn Table.retention(self, cohort: Period, age: Age) -> Retention? {
   // Every cohort starts whole.
   claim if age == 0 and result is some(found) { found.retained == found.size }
 
-  if @totals.cohort_sizes.get(cohort) == 0 { return none }
+  if @totals.get(:new(cohort)) == 0 { return none }
   @cell(cohort, age)
 }
 
 fn Table.cell(self, cohort: Period, age: Age) -> Retention {
   proved require @count_with_status(:new, cohort) > 0
 
-  retained = @totals.retained.get((cohort, age))
-  retention_of(retained, @totals.cohort_sizes.get(cohort), @has_finished_age(cohort, age))
+  retained = @totals.get(:retained(cohort, age))
+  retention_of(retained, @totals.get(:new(cohort)), @has_finished_age(cohort, age))
 }
 
 // Returns the whole retention table, earliest cohort first. Each row runs to `latest_period`, or
@@ -306,7 +306,7 @@ pub fn Table.rows(self, max_age: Age) -> List<Row> {
   prove every cohort in @cohorts() { cohort <= latest }
   @cohorts().map(cohort => {
     by_age = List.filled_by(row_length(cohort, latest, max_age), age => @cell(cohort, age))
-    Row { cohort, size: @totals.cohort_sizes.get(cohort), by_age }
+    Row { cohort, size: @totals.get(:new(cohort)), by_age }
   })
 }
 
@@ -324,7 +324,7 @@ pub fn Table.average_retention(self, age: Age) -> Retention? {
   // Every key's cohort is among those that the loop visits.
   prove every known in @histories.values() { @totals.cohort_sizes.nonzero.has(known.cohort) } by {
     prove @count_with_status(:new, known.cohort) > 0
-    prove @totals.cohort_sizes.get(known.cohort) > 0
+    prove @totals.get(:new(known.cohort)) > 0
   }
 
   var retained = 0, size = 0
@@ -337,13 +337,13 @@ pub fn Table.average_retention(self, age: Age) -> Retention? {
         and known.was_active(known.cohort + age)
     )
 
-    prove cohort_size == @totals.cohort_sizes.get(cohort)
+    prove cohort_size == @totals.get(:new(cohort))
     prove cohort_size == @count_with_status(:new, cohort)
-    prove @totals.retained.get((cohort, age)) == @count_retained(cohort, age)
+    prove @totals.get(:retained(cohort, age)) == @count_retained(cohort, age)
     prove 0 <= retained <= size <= @histories.size
     prove 0 <= @count_retained(cohort, age) <= cohort_size <= @histories.size
     if not @has_finished_age(cohort, age) { continue }
-    add_keys(edit retained, @totals.retained.get((cohort, age)))
+    add_keys(edit retained, @totals.get(:retained(cohort, age)))
     add_keys(edit size, cohort_size)
   }
 

@@ -18,6 +18,9 @@ pub type Age = bitmap.Position
 // - `lapsed`: not active, though it was in the period before.
 pub type Status = new | continuing | returning | lapsed
 
+// Something that a table keeps a running count of keys for.
+pub type Figure = keys | new(Period) | active(Period) | continuing(Period) | retained(Period, Age)
+
 // The bitmap is indexed by age and not by period, so that it's short however periods are numbered.
 pub type History { pub readonly cohort: Period, ages: Bitmap }
   claim @ages.holds(0)
@@ -50,6 +53,10 @@ pub fn History.add(edit self, period: Period) {
   claim @cohort == min(old @cohort, period)
   claim every other: Int {
     @was_active(other) == (other == period or (old self).was_active(other))
+  }
+
+  claim every figure: Figure {
+    @counts_in(figure) == (old self).would_count_in(figure, period)
   }
 
   if period >= @cohort {
@@ -98,6 +105,29 @@ pub spec fn History.has_status(self, status: Status, period: Int) -> Bool {
 
 pub spec fn History.is_retained(self, cohort: Int, age: Int) -> Bool {
   @cohort == cohort and @was_active(cohort + age)
+}
+
+pub spec fn History.counts_in(self, figure: Figure) -> Bool {
+  match figure {
+    :keys => true
+    :new(period) => @has_status(:new, period)
+    :active(period) => @was_active(period)
+    :continuing(period) => @has_status(:continuing, period)
+    :retained(cohort, age) => @is_retained(cohort, age)
+  }
+}
+
+// What `counts_in` will be once a period has been added.
+pub spec fn History.would_count_in(self, figure: Figure, added: Int) -> Bool {
+  match figure {
+    :keys => true
+    :new(period) => period == min(@cohort, added)
+    :active(period) => period == added or @was_active(period)
+    :continuing(period) =>
+      (period == added or @was_active(period)) and (period - 1 == added or @was_active(period - 1))
+    :retained(cohort, age) =>
+      cohort == min(@cohort, added) and (cohort + age == added or @was_active(cohort + age))
+  }
 }
 
 // A key's cohort is the earliest period in which it was active.

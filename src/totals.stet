@@ -1,116 +1,108 @@
-// The running totals over all keys. Each method changes one key's history, and changes the totals
-// by exactly the difference that this makes.
+// The running totals over some keys. Each method changes them by exactly the difference that one
+// change to one key makes.
 
 import ./counts { Counts }
-import ./history { Age, History, Period }
+import ./history { Age, Figure, History, Period }
 
 // No collection is larger than this, so no total of a table's keys is either.
 const max_keys = 1 << 56
 
 pub type Totals {
+  keys: Int = 0,
   pub readonly cohort_sizes: Counts<Period> = Counts.new(),
   pub readonly active: Counts<Period> = Counts.new(),
-  pub readonly continuing: Counts<Period> = Counts.new(),
+  continuing: Counts<Period> = Counts.new(),
   // The keys of each cohort that were active at each age.
-  pub readonly retained: Counts<(Period, Age)> = Counts.new(),
+  retained: Counts<(Period, Age)> = Counts.new(),
 }
 
-pub fn Totals.new() -> Totals { Totals {} }
+pub fn Totals.new() -> Totals {
+  claim every figure: Figure { result.get(figure) == 0 }
 
-// Counts a key that hasn't been seen before, and returns its history.
-pub fn Totals.add_key(edit self, period: Period) -> History {
-  proved require @has_room()
-  claim every other: Int { result.was_active(other) == (other == period) }
-  claim result.cohort == period
-
-  @cohort_sizes.add(period, 1)
-  @active.add(period, 1)
-  @retained.add((period, 0), 1)
-  History.new(period)
+  Totals {}
 }
 
-// Adds a period to a history that's already counted.
-pub fn Totals.add_period(edit self, edit history: History, period: Period) {
+pub fn Totals.get(self, figure: Figure) -> Int {
+  match figure {
+    :keys => @keys
+    :new(period) => @cohort_sizes.get(period)
+    :active(period) => @active.get(period)
+    :continuing(period) => @continuing.get(period)
+    :retained(cohort, age) => @retained.get((cohort, age))
+  }
+}
+
+// Counts a key that has only been active in its cohort's period.
+pub fn Totals.add_key(edit self, history: History) {
   proved require @has_room()
-  claim history.cohort == min(old history.cohort, period)
-  claim every other: Int {
-    history.was_active(other) == (other == period or (old history).was_active(other))
+  proved require every period: Int { history.was_active(period) == (period == history.cohort) }
+  claim every figure: Figure {
+    @get(figure) == (old self).get(figure) + Int(history.counts_in(figure))
   }
 
-  claim every other: Period {
-    @cohort_sizes.get(other) - (old @cohort_sizes).get(other)
-      == Int(history.cohort == other) - Int(old history.cohort == other)
-  }
+  @keys += 1
+  @cohort_sizes.add(history.cohort, 1)
+  @active.add(history.cohort, 1)
+  @retained.add((history.cohort, 0), 1)
+}
 
-  claim every other: Period {
-    @active.get(other) - (old @active).get(other)
-      == Int(history.was_active(other)) - Int((old history).was_active(other))
+// Counts a period that's about to be added to a history that's already counted.
+pub fn Totals.add_period(edit self, history: History, period: Period) {
+  proved require @has_room() and not history.was_active(period)
+  claim every figure: Figure {
+    @get(figure) - (old self).get(figure)
+      == Int(history.would_count_in(figure, period)) - Int(history.counts_in(figure))
   }
-
-  claim every other: Period {
-    @continuing.get(other) - (old @continuing).get(other)
-      == Int(history.has_status(:continuing, other))
-        - Int((old history).has_status(:continuing, other))
-  }
-
-  claim every cohort: Period {
-    every age: Age {
-      @retained.get((cohort, age)) - (old @retained).get((cohort, age))
-        == Int(history.is_retained(cohort, age)) - Int((old history).is_retained(cohort, age))
-    }
-  }
-
-  if history.has(period) { return }
 
   @active.add(period, 1)
   if history.has(period - 1) { @continuing.add(period, 1) }
   if history.has(period + 1) { @continuing.add(period + 1, 1) }
 
   if period < history.cohort {
-    @count_in_cohort(history, -1)
-    history.add(period)
-    @count_in_cohort(history, 1)
+    @count_in_cohort(history, history.cohort, -1)
+    @count_in_cohort(history, period, 1)
+    @retained.add((period, 0), 1)
   } else {
-    history.add(period)
     @retained.add((history.cohort, period - history.cohort), 1)
   }
 }
 
-// Adds a key to its cohort's row if `change` is 1, or takes it out if that's -1.
-fn Totals.count_in_cohort(edit self, history: History, change: Int) {
-  proved require change == 1 or change == -1
-  proved require @cohort_sizes.is_within(max_keys + 1) and @retained.is_within(max_keys + 1)
-  claim identical(@active, old @active) and identical(@continuing, old @continuing)
-  claim every cohort: Period {
-    @cohort_sizes.get(cohort) - (old @cohort_sizes).get(cohort)
-      == if history.cohort == cohort { change } else { 0 }
+// Adds a key's periods to a cohort's row if `change` is 1, or takes them out if that's -1.
+fn Totals.count_in_cohort(edit self, history: History, cohort: Period, change: Int) {
+  proved require (change == 1 or change == -1) and cohort <= history.cohort
+  proved require @cohort_sizes.is_within(max_keys + 2) and @retained.is_within(max_keys + 2)
+  claim identical(self, Totals { ..old self, cohort_sizes: @cohort_sizes, retained: @retained })
+  claim every row: Period {
+    @cohort_sizes.get(row) - (old @cohort_sizes).get(row) == if row == cohort { change } else { 0 }
   }
 
-  claim every cohort: Period {
+  claim every row: Period {
     every age: Age {
-      @retained.get((cohort, age)) - (old @retained).get((cohort, age))
-        == if history.is_retained(cohort, age) { change } else { 0 }
+      @retained.get((row, age)) - (old @retained).get((row, age))
+        == if row == cohort and history.was_active(row + age) { change } else { 0 }
     }
   }
 
-  @cohort_sizes.add(history.cohort, change)
+  @cohort_sizes.add(cohort, change)
+  shift = history.cohort - cohort
   ages = history.active_ages()
   for at, age in ages {
-    invariant every cohort: Period {
+    invariant every row: Period {
       every other: Age {
-        @retained.get((cohort, other)) - (old @retained).get((cohort, other))
-          == if cohort == history.cohort and ages[..at].has(other) { change } else { 0 }
+        @retained.get((row, other)) - (old @retained).get((row, other))
+          == if row == cohort and other >= shift and ages[..at].has(other - shift) {
+            change
+          } else {
+            0
+          }
       }
     }
 
-    @retained.add((history.cohort, age), change)
+    @retained.add((cohort, shift + age), change)
   }
 }
 
 // Every total is far from overflowing. A table has to prove this before each change.
-spec fn Totals.has_room(self) -> Bool {
-  @cohort_sizes.is_within(max_keys)
-    and @active.is_within(max_keys)
-    and @continuing.is_within(max_keys)
-    and @retained.is_within(max_keys)
+pub spec fn Totals.has_room(self) -> Bool {
+  every figure: Figure { 0 <= @get(figure) <= max_keys + 1 }
 }
