@@ -2,14 +2,15 @@
 //
 // An event says that a key, such as a subscriber or a device, was active in a numbered period. A
 // key's cohort is the first period in which it was active. Events may repeat, and may arrive in any
-// order.
+// order. An event may also name a segment, such as a plan, and a key belongs to the one that's
+// named in its cohort's period.
 
 pub module
 
 must not panic
 
 import ./src/history { Figure, History }
-import ./src/totals { Totals }
+import ./src/segments { Segments, comes_before }
 
 // The number of a month, a week or any other step of time, where the next one is 1 greater. It's
 // any Int strictly between -2^62 and 2^62, and `Period.of(n)` checks a number from outside.
@@ -22,6 +23,12 @@ pub type Age = history.Age
 pub type Status = history.Status
 
 pub data Event<K> { key: K, period: Period }
+
+// The name of the segment of keys that have no name, which is empty text.
+pub const unnamed: Str = segments.unnamed
+
+// A segment that has keys, and how many.
+pub data Segment { name: Text, key_count: Int }
 
 // One period's gains and losses, as numbers of keys.
 pub data Breakdown {
@@ -63,14 +70,21 @@ pub data Row { cohort: Period, size: Int, by_age: List<Retention> }
 // The activity of keys of type K, with totals that are updated as each event arrives.
 pub type Table<K: Key + Copy + Owned> {
   histories: Map<K, History>,
-  totals: Totals,
+  totals: Segments,
   // The latest period that's finished, or none until `finish_through` is called.
   pub readonly last_finished: Period?,
 }
   // Each running total is what counting the keys again would give.
   claim every figure: Figure {
-    @totals.get(figure) == @histories.values().count(known => known.counts_in(figure))
+    @totals.whole_table().get(figure) == @histories.values().count(known => known.counts_in(figure))
   }
+  claim every name: Text {
+    every figure: Figure {
+      @totals.get(name, figure)
+        == @histories.values().count(known => known.counts_for(name, figure))
+    }
+  }
+  claim every _, known in @histories { @totals.knows(known) }
 
 pub fn Table.new() -> Table<K> {
   claim result.last_finished is none
@@ -79,13 +93,13 @@ pub fn Table.new() -> Table<K> {
     every period: Period { not result.was_active(key, period) }
   }
 
-  Table { histories: Map(), totals: Totals.new(), last_finished: none }
+  Table { histories: Map(), totals: Segments.new(), last_finished: none }
 }
 
-// Records that a key was active in a period. If that's before its cohort, the key moves, which
-// takes time in proportion to its active periods. So give a log that runs newest first to
-// `record_all`, in one call.
-pub fn Table.record(edit self, key: K, period: Period) {
+// Records that a key was active in a period. If that's before its cohort, or changes its segment,
+// the key moves, which takes time in proportion to its active periods. So give a log that runs
+// newest first to `record_all`, in one call.
+pub fn Table.record(edit self, key: K, period: Period, segment: Str = unnamed) {
   // The event is kept, and no other is lost or made up.
   claim every other: K {
     every at: Period {
@@ -97,8 +111,24 @@ pub fn Table.record(edit self, key: K, period: Period) {
   // A key is counted at its first event, and never again.
   claim @key_count() == (old self).key_count() + Int((old self).cohort_of(key) is none)
 
-  // A repeat changes nothing.
-  claim if (old self).was_active(key, period) { identical(self, old self) }
+  // A key's first event or an earlier period decides its segment afresh. In its cohort's period the
+  // first name wins, and a later period doesn't matter.
+  claim if (old self).cohort_of(key) is some(cohort)
+      and (old self).segment_of(key) is some(was)
+      and (cohort < period or (cohort == period and not comes_before(segment, was))) {
+    @segment_of(key) == was
+  } else {
+    @segment_of(key) == segment
+  }
+
+  claim every other: K {
+    other == key or @segment_of(other) == (old self).segment_of(other)
+  }
+
+  // A repeat changes nothing, unless its name wins.
+  claim if (old self).was_active(key, period) and @segment_of(key) == (old self).segment_of(key) {
+    identical(self, old self)
+  }
 
   // No event finishes a period, however far ahead it is.
   claim @last_finished == old @last_finished
@@ -112,13 +142,9 @@ pub fn Table.record(edit self, key: K, period: Period) {
   }
 
   if edit @histories.get(key) is some(known) {
-    if known.has(period) { return }
-    @totals.add_period(known, period)
-    known.add(period)
+    @totals.add_event(edit known, period, segment)
   } else {
-    first = History.new(period)
-    @totals.add_key(first)
-    @histories.set(key, first)
+    @histories.set(key, @totals.add_key(period, segment))
   }
 }
 
@@ -136,7 +162,7 @@ pub fn Table.record_all(edit self, take events: List<Event<K>>) {
 
   // Moving is the slow part. A key only ever moves out of the cohort that it had before the batch,
   // so a new key never moves, and a known one moves at most once.
-  claim before Table<K>.record(table, key, period) {
+  claim before Table<K>.record(table, key, period, _) {
     if table.cohort_of(key) is some(cohort) and period < cohort {
       (old self).cohort_of(key) == cohort
     }
@@ -188,7 +214,7 @@ pub fn Table.latest_period(self) -> Period? {
     }
   }
 
-  var periods = @totals.active.nonzero.keys()
+  var periods = @totals.whole_table().active.nonzero.keys()
   if @last_finished is some(last) { periods.push(last) }
   periods.max()
 }
@@ -214,6 +240,31 @@ pub fn Table.cohort_of(self, key: K) -> Period? {
   @histories.get(key)?.cohort
 }
 
+// Returns the name of a key's segment. That's `unnamed` if its cohort's period named none, and none
+// if the key is unknown.
+pub fn Table.segment_of(self, key: K) -> Text? {
+  claim (result is none) == (@cohort_of(key) is none)
+  claim if @histories.get(key) is some(known) { result == known.segment }
+
+  @totals.name_of(try @histories.get(key))
+}
+
+// Returns the segments that have keys, in order of code point, with the unnamed last.
+pub fn Table.segments(self) -> List<Segment> {
+  claim every segment in result { segment.key_count == @count_in_segment(segment.name) > 0 }
+  claim every name: Text {
+    if @count_in_segment(name) > 0 {
+      any segment in result { segment.name == name }
+    }
+  }
+
+  claim every j in 0..result.size {
+    every i in 0..j { comes_before(result[i].name, result[j].name) }
+  }
+
+  @totals.names().map(name => Segment { name, key_count: @totals.get(name, :keys) })
+}
+
 // Returns none before a key's first period, and while it stays away after lapsing. Until the period
 // is finished, a key that just hasn't been seen yet is `:lapsed`.
 pub fn Table.status_of(self, key: K, period: Period) -> Status? {
@@ -236,15 +287,15 @@ pub fn Table.breakdown(self, period: Period) -> Breakdown {
   claim result.new + result.continuing + result.returning == result.active
   claim result.net_change() == @count_active(period) - @count_active(period - 1)
 
-  active = @totals.get(:active(period))
+  active = @totals.whole_table().get(:active(period))
   active_before = if Period.of(period - 1) is some(before) {
-    @totals.get(:active(before))
+    @totals.whole_table().get(:active(before))
   } else {
     0
   }
 
-  new = @totals.get(:new(period))
-  continuing = @totals.get(:continuing(period))
+  new = @totals.whole_table().get(:new(period))
+  continuing = @totals.whole_table().get(:continuing(period))
 
   // Both differences are counts of keys, so neither is negative.
   prove active - new - continuing == @count_with_status(:returning, period)
@@ -257,7 +308,7 @@ pub fn Table.cohorts(self) -> List<Period> {
   claim every cohort: Period { result.has(cohort) == (@count_with_status(:new, cohort) > 0) }
   claim every at in 1..result.size { result[at - 1] < result[at] }
 
-  @totals.cohort_sizes.nonzero.keys().sorted()
+  @totals.whole_table().cohort_sizes.nonzero.keys().sorted()
 }
 
 // Returns none if the cohort has no keys.
@@ -274,15 +325,15 @@ pub fn Table.retention(self, cohort: Period, age: Age) -> Retention? {
   // Every cohort starts whole.
   claim if age == 0 and result is some(found) { found.retained == found.size }
 
-  if @totals.get(:new(cohort)) == 0 { return none }
+  if @totals.whole_table().get(:new(cohort)) == 0 { return none }
   @cell(cohort, age)
 }
 
 fn Table.cell(self, cohort: Period, age: Age) -> Retention {
   proved require @count_with_status(:new, cohort) > 0
 
-  retained = @totals.get(:retained(cohort, age))
-  retention_of(retained, @totals.get(:new(cohort)), @has_finished_age(cohort, age))
+  retained = @totals.whole_table().get(:retained(cohort, age))
+  retention_of(retained, @totals.whole_table().get(:new(cohort)), @has_finished_age(cohort, age))
 }
 
 // Returns the whole retention table, earliest cohort first. Each row runs to `latest_period`, or
@@ -306,7 +357,7 @@ pub fn Table.rows(self, max_age: Age) -> List<Row> {
   prove every cohort in @cohorts() { cohort <= latest }
   @cohorts().map(cohort => {
     by_age = List.filled_by(row_length(cohort, latest, max_age), age => @cell(cohort, age))
-    Row { cohort, size: @totals.get(:new(cohort)), by_age }
+    Row { cohort, size: @totals.whole_table().get(:new(cohort)), by_age }
   })
 }
 
@@ -321,14 +372,16 @@ pub fn Table.average_retention(self, age: Age) -> Retention? {
       and average.retained == @count_finished_and_retained(age)
   }
 
+  sizes = @totals.whole_table().cohort_sizes.nonzero
+
   // Every key's cohort is among those that the loop visits.
-  prove every known in @histories.values() { @totals.cohort_sizes.nonzero.has(known.cohort) } by {
+  prove every known in @histories.values() { sizes.has(known.cohort) } by {
     prove @count_with_status(:new, known.cohort) > 0
-    prove @totals.get(:new(known.cohort)) > 0
+    prove @totals.whole_table().get(:new(known.cohort)) > 0
   }
 
   var retained = 0, size = 0
-  for cohort, cohort_size in @totals.cohort_sizes.nonzero {
+  for cohort, cohort_size in sizes {
     invariant size == @histories.values()
       .count(known => not _rest.has(known.cohort) and @has_ended(known.cohort + age))
     invariant retained == @histories.values().count(
@@ -337,13 +390,13 @@ pub fn Table.average_retention(self, age: Age) -> Retention? {
         and known.was_active(known.cohort + age)
     )
 
-    prove cohort_size == @totals.get(:new(cohort))
+    prove cohort_size == @totals.whole_table().get(:new(cohort))
     prove cohort_size == @count_with_status(:new, cohort)
-    prove @totals.get(:retained(cohort, age)) == @count_retained(cohort, age)
+    prove @totals.whole_table().get(:retained(cohort, age)) == @count_retained(cohort, age)
     prove 0 <= retained <= size <= @histories.size
     prove 0 <= @count_retained(cohort, age) <= cohort_size <= @histories.size
     if not @has_finished_age(cohort, age) { continue }
-    add_keys(edit retained, @totals.get(:retained(cohort, age)))
+    add_keys(edit retained, @totals.whole_table().get(:retained(cohort, age)))
     add_keys(edit size, cohort_size)
   }
 
@@ -393,6 +446,10 @@ fn add_keys(edit total: Int, keys: Int) {
 }
 
 // The claims above compare the totals with these counts, which look at every key.
+
+pub spec fn Table.count_in_segment(self, name: Str) -> Int {
+  @histories.values().count(known => known.segment == name)
+}
 
 pub spec fn Table.count_active(self, period: Int) -> Int {
   @histories.values().count(known => known.was_active(period))

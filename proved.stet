@@ -45,6 +45,8 @@ fn call_everything<K: Key + Copy + Owned>(key: K, other: K, period: Period, age:
   _ = activity.key_count()
   _ = activity.was_active(key, period)
   _ = activity.cohort_of(key)
+  _ = activity.segment_of(key)
+  _ = activity.segments()
   _ = activity.status_of(key, period)
   _ = activity.breakdown(period)
   _ = activity.cohorts()

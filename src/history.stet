@@ -1,4 +1,4 @@
-// The periods in which one key was active, and what that makes the key in each period.
+// One key's segment and active periods, and what those make the key in each period.
 
 must only panic explicitly
 
@@ -21,8 +21,17 @@ pub type Status = new | continuing | returning | lapsed
 // Something that a table keeps a running count of keys for.
 pub type Figure = keys | new(Period) | active(Period) | continuing(Period) | retained(Period, Age)
 
+// Where a table keeps a named segment, or none for the unnamed.
+pub type SegmentId = u32?
+
 // The bitmap is indexed by age and not by period, so that it's short however periods are numbered.
-pub type History { pub readonly cohort: Period, ages: Bitmap }
+pub type History {
+  pub readonly cohort: Period,
+  ages: Bitmap,
+  // A key stores just the id, which is far smaller than a name. The name is only for proofs.
+  pub readonly segment_id: SegmentId = none,
+  pub readonly segment: ProofOnly<Text> = proof_only(""),
+}
   claim @ages.holds(0)
   claim every age: Age { not @ages.holds(age) or @cohort + age < 1 << 62 }
 
@@ -51,6 +60,7 @@ pub fn History.active_ages(self) -> List<Age> {
 
 pub fn History.add(edit self, period: Period) {
   claim @cohort == min(old @cohort, period)
+  claim @segment_id == old @segment_id and @segment == old @segment
   claim every other: Int {
     @was_active(other) == (other == period or (old self).was_active(other))
   }
@@ -74,7 +84,12 @@ pub fn History.add(edit self, period: Period) {
     moved.ages.add(@cohort + age - period)
   }
 
-  self = moved
+  self = History { ..moved, segment_id: @segment_id, segment: @segment }
+}
+
+pub fn History.set_segment(edit self, id: SegmentId, name: Str) {
+  @segment_id = id
+  @segment = proof_only(name)
 }
 
 // Returns none before the key's first period, and while it stays away after lapsing.
@@ -115,6 +130,10 @@ pub spec fn History.counts_in(self, figure: Figure) -> Bool {
     :continuing(period) => @has_status(:continuing, period)
     :retained(cohort, age) => @is_retained(cohort, age)
   }
+}
+
+pub spec fn History.counts_for(self, segment: Str, figure: Figure) -> Bool {
+  @segment == segment and @counts_in(figure)
 }
 
 // What `counts_in` will be once a period has been added.

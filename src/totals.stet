@@ -5,7 +5,7 @@ import ./counts { Counts }
 import ./history { Age, Figure, History, Period }
 
 // No collection is larger than this, so no total of a table's keys is either.
-const max_keys = 1 << 56
+pub const max_keys = 1 << 56
 
 pub type Totals {
   keys: Int = 0,
@@ -67,6 +67,43 @@ pub fn Totals.add_period(edit self, history: History, period: Period) {
   }
 }
 
+// Adds a key with its whole history if `change` is 1, or takes it out if that's -1.
+pub fn Totals.count_history(edit self, history: History, change: Int) {
+  proved require @has_room() and (change == 1 or change == -1)
+  claim every figure: Figure {
+    @get(figure) - (old self).get(figure) == if history.counts_in(figure) { change } else { 0 }
+  }
+
+  @keys += change
+  @count_in_cohort(history, history.cohort, change)
+  ages = history.active_ages()
+  for at, age in ages {
+    invariant every period: Period {
+      @active.get(period) - (old @active).get(period)
+        == if period >= history.cohort and ages[..at].has(period - history.cohort) {
+          change
+        } else {
+          0
+        }
+    }
+
+    invariant every period: Period {
+      @continuing.get(period) - (old @continuing).get(period)
+        == if period >= history.cohort
+            and ages[..at].has(period - history.cohort)
+            and history.was_active(period - 1) {
+              change
+            } else {
+              0
+            }
+    }
+
+    period = history.cohort + age
+    @active.add(period, change)
+    if history.has(period - 1) { @continuing.add(period, change) }
+  }
+}
+
 // Adds a key's periods to a cohort's row if `change` is 1, or takes them out if that's -1.
 fn Totals.count_in_cohort(edit self, history: History, cohort: Period, change: Int) {
   proved require (change == 1 or change == -1) and cohort <= history.cohort
@@ -102,7 +139,7 @@ fn Totals.count_in_cohort(edit self, history: History, cohort: Period, change: I
   }
 }
 
-// Every total is far from overflowing. A table has to prove this before each change.
+// Every total is far from overflowing, even in the middle of an event.
 pub spec fn Totals.has_room(self) -> Bool {
-  every figure: Figure { 0 <= @get(figure) <= max_keys + 1 }
+  every figure: Figure { -1 <= @get(figure) <= max_keys + 1 }
 }

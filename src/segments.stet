@@ -1,0 +1,176 @@
+// The running totals of each segment and of the whole table, and the rule for a key's segment.
+
+import ./history { Figure, History, Period, SegmentId }
+import ./totals { Totals, max_keys }
+
+// The name of the segment of keys that have no name.
+pub const unnamed = ""
+
+// Names are in order of code point, with the unnamed last. That's both the order in which segments
+// are listed, and the order in which names win.
+pub fn comes_before(name: Str, other: Str) -> Bool {
+  name != unnamed and (other == unnamed or name < other)
+}
+
+pub type Segments {
+  unnamed: Totals = Totals.new(),
+  // A history holds its segment's position here, so a segment stays even once its keys have left.
+  named: Map<Text, Totals> = Map(),
+  // Until a key is named, the unnamed are the whole table, and nothing is counted twice.
+  whole: Totals? = none,
+}
+  claim not @named.has(unnamed)
+  claim @whole is not none or @named.is_empty()
+
+pub fn Segments.new() -> Segments {
+  claim every figure: Figure { result.whole_table().get(figure) == 0 }
+  claim every name: Text {
+    every figure: Figure { result.get(name, figure) == 0 }
+  }
+
+  Segments {}
+}
+
+pub fn Segments.whole_table(self) -> read Totals {
+  if @whole is some(whole) { whole } else { @unnamed }
+}
+
+// Returns one segment's count.
+pub fn Segments.get(self, name: Str, figure: Figure) -> Int {
+  if name == unnamed { @unnamed.get(figure) } else { @named.get(name)?.get(figure) else 0 }
+}
+
+// Returns the names of the segments that have keys, in order.
+pub fn Segments.names(self) -> List<Text> {
+  claim every name: Text { result.has(name) == (@get(name, :keys) > 0) }
+  claim every j in 0..result.size {
+    every i in 0..j { comes_before(result[i], result[j]) }
+  }
+
+  var names = @named.keys().filter(name => @get(name, :keys) > 0).sorted()
+  if @get(unnamed, :keys) > 0 { names.push(unnamed) }
+  names
+}
+
+pub fn Segments.name_of(self, history: History) -> Str {
+  proved require @knows(history)
+  claim result == history.segment
+
+  if history.segment_id is some(id) { @named.key_at(id) } else { unnamed }
+}
+
+// Counts a key that hasn't been seen before, and returns its history.
+pub fn Segments.add_key(edit self, period: Period, name: Str) -> History {
+  proved require @has_room()
+  claim result.cohort == period and result.segment == name
+  claim every other: Int { result.was_active(other) == (other == period) }
+  claim @knows(result) and @knows_all_of(old self)
+  claim every figure: Figure {
+    @whole_table().get(figure)
+      == (old self).whole_table().get(figure) + Int(result.counts_in(figure))
+  }
+
+  claim every other: Text {
+    every figure: Figure {
+      @get(other, figure) == (old self).get(other, figure) + Int(result.counts_for(other, figure))
+    }
+  }
+
+  var history = History.new(period)
+  history.set_segment(@id_of(name), name)
+  @totals_of(history).add_key(history)
+  if edit @whole is some(whole) { whole.add_key(history) }
+  history
+}
+
+// Adds an event to a history that's already counted.
+pub fn Segments.add_event(edit self, edit history: History, period: Period, name: Str) {
+  proved require @has_room() and @knows(history)
+  claim history.cohort == min(old history.cohort, period)
+  claim if period < old history.cohort
+      or (period == old history.cohort and comes_before(name, old history.segment)) {
+    history.segment == name
+  } else {
+    history.segment == old history.segment
+  }
+
+  claim every other: Int {
+    history.was_active(other) == (other == period or (old history).was_active(other))
+  }
+
+  claim @knows(history) and @knows_all_of(old self)
+  claim if (old history).was_active(period) and history.segment == old history.segment {
+    identical(self, old self) and identical(history, old history)
+  }
+
+  claim every figure: Figure {
+    @whole_table().get(figure) - (old self).whole_table().get(figure)
+      == Int(history.counts_in(figure)) - Int((old history).counts_in(figure))
+  }
+
+  claim every other: Text {
+    every figure: Figure {
+      @get(other, figure) - (old self).get(other, figure)
+        == Int(history.counts_for(other, figure)) - Int((old history).counts_for(other, figure))
+    }
+  }
+
+  changes_segment = if period < history.cohort {
+    name != @name_of(history)
+  } else {
+    period == history.cohort and comes_before(name, @name_of(history))
+  }
+
+  if not history.has(period) { @add_period(edit history, period) }
+  if changes_segment { @move_key(edit history, name) }
+}
+
+fn Segments.add_period(edit self, edit history: History, period: Period) {
+  proved require @has_room() and @knows(history) and not history.was_active(period)
+
+  @totals_of(history).add_period(history, period)
+  if edit @whole is some(whole) { whole.add_period(history, period) }
+  history.add(period)
+}
+
+fn Segments.move_key(edit self, edit history: History, name: Str) {
+  proved require @knows(history) and name != history.segment
+
+  id = @id_of(name)
+  @totals_of(history).count_history(history, -1)
+  history.set_segment(id, name)
+  @totals_of(history).count_history(history, 1)
+}
+
+// Adds the segment if it's new.
+fn Segments.id_of(edit self, name: Str) -> SegmentId {
+  if name == unnamed { return none }
+  if @whole is none { @whole = @unnamed }
+  u32(@named.position_or_insert(name, Totals.new()))
+}
+
+fn Segments.totals_of(edit self, history: History) -> edit Totals {
+  if history.segment_id is some(id) { @named.value_at(id) } else { @unnamed }
+}
+
+// A history's id stands for its segment.
+pub spec fn Segments.knows(self, history: History) -> Bool {
+  if history.segment_id is some(id) {
+    id < @named.size and @named.key_at(id) == history.segment
+  } else {
+    history.segment == unnamed
+  }
+}
+
+// No id has changed its meaning.
+pub spec fn Segments.knows_all_of(self, earlier: Segments) -> Bool {
+  earlier.named.size <= @named.size
+    and every id in 0..earlier.named.size { @named.key_at(id) == earlier.named.key_at(id) }
+}
+
+// Every total is far from overflowing. A table has to prove this before each change.
+pub spec fn Segments.has_room(self) -> Bool {
+  (every figure: Figure { 0 <= @whole_table().get(figure) <= max_keys }) and every name: Text {
+    every figure: Figure { 0 <= @get(name, figure) <= max_keys }
+  }
+}

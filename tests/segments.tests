@@ -1,0 +1,111 @@
+import cohorts { Breakdown, Period, Table, unnamed }
+
+const log: List<(Text, Period, Text)> = [
+  ("ann", 1, "ads"),
+  ("bob", 1, "ads"),
+  ("cy", 1, "web"),
+  ("ann", 2, "ads"),
+  ("cy", 2, ""),
+  ("dee", 2, "web"),
+  ("eve", 2, ""),
+  ("ann", 3, "web"),
+  ("bob", 3, ""),
+  ("dee", 3, "web"),
+  ("eve", 3, "shop"),
+]
+
+fn table_of(events: [(Text, Period, Text)]) -> Table<Text> {
+  var activity = Table<Text>.new()
+  for (key, period, segment) in events { activity.record(key, period, segment) }
+  activity.finish_through(2)
+  activity
+}
+
+fn customers() -> Table<Text> { table_of(log) }
+
+fn listed(activity: Table<Text>) -> List<(Text, Int)> {
+  activity.segments().map(segment => (segment.name, segment.key_count))
+}
+
+test "a key is in the segment that its cohort's period names" {
+  activity = each(customers(), table_of(log.reversed()))
+  expect activity.segment_of("ann") == "ads" and activity.segment_of("bob") == "ads"
+  expect activity.segment_of("cy") == "web" and activity.segment_of("dee") == "web"
+  expect activity.segment_of("eve") == unnamed
+  expect activity.segment_of("zed") is none
+  expect listed(activity) == [("ads", 2), ("web", 2), (unnamed, 1)]
+}
+
+test "with no names, every key is unnamed, and with no keys there are no segments" {
+  var activity = Table<Text>.new()
+  expect activity.segments().is_empty()
+  activity.record("ann", 1)
+  activity.record("bob", 1, "")
+  expect listed(activity) == [(unnamed, 2)]
+}
+
+test "a late event decides its key's segment afresh" {
+  var activity = customers()
+  activity.record("dee", 1, "ads")
+  expect listed(activity) == [("ads", 3), ("web", 1), (unnamed, 1)]
+}
+
+test "so does a late event that names none" {
+  var activity = customers()
+  activity.record("dee", 1)
+  expect activity.segment_of("dee") == unnamed
+  expect listed(activity) == [("ads", 2), ("web", 1), (unnamed, 2)]
+}
+
+test "of the names in a cohort's period, the first wins, and the whole table stays the same" {
+  var activity = customers()
+  with_shop: List<(Text, Int)> = [("ads", 2), ("shop", 1), ("web", 2)]
+  steps: List<(Text, List<(Text, Int)>)> = [
+    ("shop", with_shop),
+    ("web", with_shop),
+    ("", with_shop),
+    ("Web", [("Web", 1), ("ads", 2), ("web", 2)]),
+  ]
+  for (name, segments) in steps {
+    activity.record("eve", 2, name)
+    expect listed(activity) == segments
+    expect activity.key_count() == 5 and activity.rows(12) == customers().rows(12)
+    for period in 0..=4 {
+      expect activity.breakdown(period) == customers().breakdown(period)
+      expect activity.average_retention(period) == customers().average_retention(period)
+    }
+  }
+}
+
+// By UTF-16 the last two would change places, and the two before them look the same.
+test "names are compared exactly, by code point" {
+  names: List<Text> = [
+    "\u{0}",
+    " ",
+    "10",
+    "9",
+    "Z",
+    "a",
+    "a ",
+    "e\u{301}",
+    "\u{e9}",
+    "\u{ff5e}",
+    "\u{1f600}",
+  ]
+  var activity = Table<Text>.new()
+  for name in reverse names {
+    activity.record(name, 1, name)
+    expect activity.segments()[0].name == name
+  }
+
+  expect activity.segments().map(segment => segment.name) == names
+  for name in reverse names {
+    activity.record("ann", 1, name)
+    expect activity.segment_of("ann") == name
+  }
+}
+
+// A constant can't hold a Frozen, so this wouldn't build if keys shared their names that way.
+const built_in: Table<Text> = customers()
+
+test "a table can be a constant" { expect listed(built_in) == listed(customers()) }
