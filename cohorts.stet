@@ -10,7 +10,7 @@ pub module
 must not panic
 
 import ./src/history { Figure, History }
-import ./src/segments { Segments, comes_before }
+import ./src/segments { Segments, comes_before, outranks }
 
 // The number of a month, a week or any other step of time, where the next one is 1 greater. It's
 // any Int strictly between -2^62 and 2^62, and `Period.of(n)` checks a number from outside.
@@ -26,6 +26,10 @@ pub data Event<K> { key: K, period: Period }
 
 // The name of the segment of keys that have no name, which is empty text.
 pub const unnamed: Str = segments.unnamed
+
+// An event that may name a segment. It's a type of its own so that a batch of plain Events stays
+// small, and so that callers' patterns on an Event still list all its fields.
+pub data NamedEvent<K> { key: K, period: Period, segment: Text = unnamed }
 
 // A segment that has keys, and how many.
 pub data Segment { name: Text, key_count: Int }
@@ -160,6 +164,15 @@ pub fn Table.record_all(edit self, take events: List<Event<K>>) {
 
   claim @last_finished == old @last_finished
 
+  // A key that's new, or moves to an earlier cohort, is unnamed. The others keep their segments.
+  claim every key: K {
+    if @cohort_of(key) == (old self).cohort_of(key) {
+      @segment_of(key) == (old self).segment_of(key)
+    } else {
+      @segment_of(key) == unnamed
+    }
+  }
+
   // Moving is the slow part. A key only ever moves out of the cohort that it had before the batch,
   // so a new key never moves, and a known one moves at most once.
   claim before Table<K>.record(table, key, period, _) {
@@ -180,6 +193,70 @@ pub fn Table.record_all(edit self, take events: List<Event<K>>) {
 
     @record(event.key, event.period)
   }
+}
+
+// Records a batch of events that may name segments. The event that decides a key's cohort and
+// segment goes first, so that no key moves more than once.
+pub fn Table.record_all_named(edit self, events: [NamedEvent<K>]) {
+  claim every key: K {
+    every period: Period {
+      @was_active(key, period)
+        == ((old self).was_active(key, period)
+          or any event in events { event.key == key and event.period == period })
+    }
+  }
+
+  claim @last_finished == old @last_finished
+
+  // A key's cohort and segment are those of the best of its events, counting the one that had
+  // decided them before the batch. So the order of the batch can't matter.
+  claim every event in events { @is_no_worse(event.key, event.period, event.segment) }
+  claim every key: K {
+    if (old self).cohort_of(key) is some(cohort) and (old self).segment_of(key) is some(name) {
+      @is_no_worse(key, cohort, name)
+    }
+  }
+
+  claim every key: K {
+    (@cohort_of(key) == (old self).cohort_of(key)
+        and @segment_of(key) == (old self).segment_of(key))
+      or any event in events {
+        event.key == key and @cohort_of(key) == event.period and @segment_of(key) == event.segment
+      }
+  }
+
+  // A key only ever moves out of the cohort and the segment that it had before the batch.
+  claim before Table<K>.record(table, key, period, segment) {
+    if table.cohort_of(key) is not none and not table.is_no_worse(key, period, segment) {
+      table.cohort_of(key) == (old self).cohort_of(key)
+        and table.segment_of(key) == (old self).segment_of(key)
+    }
+  }
+
+  // Sorting the whole batch by name would do too, but takes three times as long.
+  for key, first in first_events(events) { @record(key, first.period, first.segment) }
+  @record_all(events.map(event => Event<K> { key: event.key, period: event.period }))
+}
+
+// Returns each key's earliest event, and of several, the one whose name wins.
+fn first_events<K: Key + Copy + Owned>(events: [NamedEvent<K>]) -> Map<K, NamedEvent<K>> {
+  claim every key, first in result { first.key == key and events.has(first) }
+  claim every event in events {
+    result.get(event.key) is some(first)
+      and not outranks(event.period, event.segment, first.period, first.segment)
+  }
+
+  var firsts = Map<K, NamedEvent<K>>()
+  for event in events {
+    if firsts.get(event.key) is some(first)
+        and not outranks(event.period, event.segment, first.period, first.segment) {
+      continue
+    }
+
+    firsts.set(event.key, event)
+  }
+
+  firsts
 }
 
 // Marks this period and all earlier ones as finished, which lets them into the averages. They still
@@ -470,6 +547,13 @@ pub spec fn Table.count_finished(self, age: Int) -> Int {
 pub spec fn Table.count_finished_and_retained(self, age: Int) -> Int {
   @histories.values()
     .count(known => @has_ended(known.cohort + age) and known.was_active(known.cohort + age))
+}
+
+// A key's cohort is before this period, or is this period and its segment isn't after this name.
+pub spec fn Table.is_no_worse(self, key: K, period: Period, name: Str) -> Bool {
+  @histories.get(key) is some(known)
+    and (known.cohort < period
+      or (known.cohort == period and not comes_before(name, known.segment)))
 }
 
 // `is_finished`, for a number of any size.

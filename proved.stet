@@ -4,7 +4,7 @@
 // It imports every public module. One that it left out would be proved as a program of its own, and
 // `stet prove` would list the steps that this program never reaches as "Not proved".
 
-import ./cohorts { Age, Event, Period, Table }
+import ./cohorts { Age, Event, NamedEvent, Period, Table }
 import ./report
 
 // Generic code is only proved for the types that it's called with, so each kind of key that
@@ -39,6 +39,7 @@ fn call_everything<K: Key + Copy + Owned>(key: K, other: K, period: Period, age:
 
   activity.record(key, period)
   activity.record_all([Event { key: other, period }])
+  activity.record_all_named([NamedEvent { key: other, period }])
   activity.finish_through(period)
   _ = activity.is_finished(period)
   _ = activity.latest_period()

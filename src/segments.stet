@@ -12,6 +12,12 @@ pub fn comes_before(name: Str, other: Str) -> Bool {
   name != unnamed and (other == unnamed or name < other)
 }
 
+// Of two events for one key, the earlier decides its segment, and in one period the first name
+// does.
+pub fn outranks(period: Period, name: Str, other_period: Period, other_name: Str) -> Bool {
+  period < other_period or (period == other_period and comes_before(name, other_name))
+}
+
 pub type Segments {
   unnamed: Totals = Totals.new(),
   // A history holds its segment's position here, so a segment stays even once its keys have left.
@@ -115,14 +121,9 @@ pub fn Segments.add_event(edit self, edit history: History, period: Period, name
     }
   }
 
-  changes_segment = if period < history.cohort {
-    name != @name_of(history)
-  } else {
-    period == history.cohort and comes_before(name, @name_of(history))
-  }
-
+  decides = outranks(period, name, history.cohort, @name_of(history))
   if not history.has(period) { @add_period(edit history, period) }
-  if changes_segment { @move_key(edit history, name) }
+  if decides and name != @name_of(history) { @move_key(edit history, name) }
 }
 
 fn Segments.add_period(edit self, edit history: History, period: Period) {

@@ -1,4 +1,4 @@
-import cohorts { Breakdown, Period, Table, unnamed }
+import cohorts { Breakdown, NamedEvent, Period, Table, unnamed }
 
 const log: List<(Text, Period, Text)> = [
   ("ann", 1, "ads"),
@@ -21,6 +21,18 @@ fn table_of(events: [(Text, Period, Text)]) -> Table<Text> {
   activity
 }
 
+fn batch_of(events: [(Text, Period, Text)]) -> Table<Text> {
+  var activity = Table<Text>.new()
+  activity.record_all_named(events.map(((key, period, segment)) => NamedEvent<Text> {
+    key,
+    period,
+    segment,
+  }))
+
+  activity.finish_through(2)
+  activity
+}
+
 fn customers() -> Table<Text> { table_of(log) }
 
 fn listed(activity: Table<Text>) -> List<(Text, Int)> {
@@ -28,7 +40,7 @@ fn listed(activity: Table<Text>) -> List<(Text, Int)> {
 }
 
 test "a key is in the segment that its cohort's period names" {
-  activity = each(customers(), table_of(log.reversed()))
+  activity = each(customers(), table_of(log.reversed()), batch_of(log), batch_of(log.reversed()))
   expect activity.segment_of("ann") == "ads" and activity.segment_of("bob") == "ads"
   expect activity.segment_of("cy") == "web" and activity.segment_of("dee") == "web"
   expect activity.segment_of("eve") == unnamed
@@ -109,3 +121,22 @@ test "names are compared exactly, by code point" {
 const built_in: Table<Text> = customers()
 
 test "a table can be a constant" { expect listed(built_in) == listed(customers()) }
+
+// If each better name moved the key's history, this would take billions of steps.
+test "a batch with many names for one key is quick, whichever way it runs" {
+  count = 50_000
+  step = each(1, -1, 7919)
+  var activity = Table<Int>.new()
+  for period in 1..=count { activity.record(1, period) }
+
+  cohort = each(0, 1)
+  var events = List.filled_by(count, at => NamedEvent<Int> {
+    key: 1,
+    period: cohort,
+    segment: (at * step).floor_mod(count).zero_pad(5),
+  })
+
+  events.insert(0, NamedEvent { key: 1, period: cohort })
+  activity.record_all_named(events)
+  expect activity.segment_of(1) == "00000" and activity.segments().size == 1
+}
