@@ -31,6 +31,10 @@ pub const unnamed: Str = segments.unnamed
 // small, and so that callers' patterns on an Event still list all its fields.
 pub data NamedEvent<K> { key: K, period: Period, segment: Text = unnamed }
 
+// The keys that an answer counts: `:all`, or those of some segments, as in
+// `Choice.of(["ads", unnamed])`.
+pub type Choice = segments.Choice
+
 // A segment that has keys, and how many.
 pub data Segment { name: Text, key_count: Int }
 
@@ -140,8 +144,11 @@ pub fn Table.record(edit self, key: K, period: Period, segment: Str = unnamed) {
   // An event in an unfinished period changes nothing that an average counts.
   claim if not @has_ended(period) {
     every age: Age {
-      @count_finished(age) == (old self).count_finished(age)
-        and @count_finished_and_retained(age) == (old self).count_finished_and_retained(age)
+      every choice: Choice {
+        @count_finished_in(age, choice) == (old self).count_finished_in(age, choice)
+          and @count_finished_and_retained_in(age, choice)
+            == (old self).count_finished_and_retained_in(age, choice)
+      }
     }
   }
 
@@ -296,11 +303,20 @@ pub fn Table.latest_period(self) -> Period? {
   periods.max()
 }
 
-// Returns the number of different keys that have been recorded.
-pub fn Table.key_count(self) -> Int {
-  claim result == @histories.values().count(known => known.was_active(known.cohort))
+// Returns the number of different keys that have been recorded. Here and below, an answer counts
+// only the keys that are chosen, but the finished periods and the latest are the whole table's.
+pub fn Table.key_count(self, choice: Choice = :all) -> Int {
+  claim result == @histories.values()
+    .count(known => choice.has(known.segment) and known.was_active(known.cohort))
 
-  @histories.size
+  @total(:keys, choice)
+}
+
+fn Table.total(self, figure: Figure, choice: Choice) -> Int {
+  claim result
+    == @histories.values().count(known => choice.has(known.segment) and known.counts_in(figure))
+
+  @totals.total(figure, choice, proof_only(@histories.values()))
 }
 
 pub fn Table.was_active(self, key: K, period: Period) -> Bool {
@@ -352,49 +368,56 @@ pub fn Table.status_of(self, key: K, period: Period) -> Status? {
   (try @histories.get(key)).status(period)
 }
 
-pub fn Table.breakdown(self, period: Period) -> Breakdown {
-  claim result.active == @count_active(period)
-  claim result.new == @count_with_status(:new, period)
-  claim result.continuing == @count_with_status(:continuing, period)
-  claim result.returning == @count_with_status(:returning, period)
-  claim result.lapsed == @count_with_status(:lapsed, period)
+pub fn Table.breakdown(self, period: Period, choice: Choice = :all) -> Breakdown {
+  claim result.active == @count_active_in(period, choice)
+  claim result.new == @count_with_status_in(:new, period, choice)
+  claim result.continuing == @count_with_status_in(:continuing, period, choice)
+  claim result.returning == @count_with_status_in(:returning, period, choice)
+  claim result.lapsed == @count_with_status_in(:lapsed, period, choice)
   claim result.is_finished == @has_ended(period)
 
   // No active key is left out or counted twice, and none appears or vanishes unexplained.
   claim result.new + result.continuing + result.returning == result.active
-  claim result.net_change() == @count_active(period) - @count_active(period - 1)
+  claim result.net_change()
+    == @count_active_in(period, choice) - @count_active_in(period - 1, choice)
 
-  active = @totals.whole_table().get(:active(period))
+  active = @total(:active(period), choice)
   active_before = if Period.of(period - 1) is some(before) {
-    @totals.whole_table().get(:active(before))
+    @total(:active(before), choice)
   } else {
     0
   }
 
-  new = @totals.whole_table().get(:new(period))
-  continuing = @totals.whole_table().get(:continuing(period))
+  new = @total(:new(period), choice)
+  continuing = @total(:continuing(period), choice)
 
   // Both differences are counts of keys, so neither is negative.
-  prove active - new - continuing == @count_with_status(:returning, period)
-  prove active_before - continuing == @count_with_status(:lapsed, period)
+  prove active - new - continuing == @count_with_status_in(:returning, period, choice)
+  prove active_before - continuing == @count_with_status_in(:lapsed, period, choice)
   breakdown_of(active, active_before, new, continuing, @is_finished(period))
 }
 
 // Returns the periods in which some key was new, earliest first.
-pub fn Table.cohorts(self) -> List<Period> {
-  claim every cohort: Period { result.has(cohort) == (@count_with_status(:new, cohort) > 0) }
+pub fn Table.cohorts(self, choice: Choice = :all) -> List<Period> {
+  claim every cohort: Period {
+    result.has(cohort) == (@count_with_status_in(:new, cohort, choice) > 0)
+  }
+
   claim every at in 1..result.size { result[at - 1] < result[at] }
 
-  @totals.whole_table().cohort_sizes.nonzero.keys().sorted()
+  @totals.whole_table().cohort_sizes.nonzero
+    .keys()
+    .filter(cohort => @total(:new(cohort), choice) > 0)
+    .sorted()
 }
 
 // Returns none if the cohort has no keys.
-pub fn Table.retention(self, cohort: Period, age: Age) -> Retention? {
+pub fn Table.retention(self, cohort: Period, age: Age, choice: Choice = :all) -> Retention? {
   claim never panics
-  claim (result is none) == (@count_with_status(:new, cohort) == 0)
+  claim (result is none) == (@count_with_status_in(:new, cohort, choice) == 0)
   claim if result is some(found) {
-    found.size == @count_with_status(:new, cohort)
-      and found.retained == @count_retained(cohort, age)
+    found.size == @count_with_status_in(:new, cohort, choice)
+      and found.retained == @count_retained_in(cohort, age, choice)
   }
 
   claim if result is some(found) { found.is_finished == @has_ended(cohort + age) }
@@ -402,79 +425,81 @@ pub fn Table.retention(self, cohort: Period, age: Age) -> Retention? {
   // Every cohort starts whole.
   claim if age == 0 and result is some(found) { found.retained == found.size }
 
-  if @totals.whole_table().get(:new(cohort)) == 0 { return none }
-  @cell(cohort, age)
+  size = @total(:new(cohort), choice)
+  if size == 0 { return none }
+  @cell(cohort, size, age, choice)
 }
 
-fn Table.cell(self, cohort: Period, age: Age) -> Retention {
-  proved require @count_with_status(:new, cohort) > 0
+fn Table.cell(self, cohort: Period, size: Int, age: Age, choice: Choice) -> Retention {
+  proved require size == @count_with_status_in(:new, cohort, choice) > 0
 
-  retained = @totals.whole_table().get(:retained(cohort, age))
-  retention_of(retained, @totals.whole_table().get(:new(cohort)), @has_finished_age(cohort, age))
+  retention_of(@total(:retained(cohort, age), choice), size, @has_finished_age(cohort, age))
 }
 
 // Returns the whole retention table, earliest cohort first. Each row runs to `latest_period`, or
 // to `max_age` if that's sooner. It has no default, since one event with a wrong date could then
 // give every row billions of cells.
-pub fn Table.rows(self, max_age: Age) -> List<Row> {
-  claim result.map(row => row.cohort) == @cohorts()
+pub fn Table.rows(self, max_age: Age, choice: Choice = :all) -> List<Row> {
+  claim result.map(row => row.cohort) == @cohorts(choice)
   claim every row in result {
-    row.size == @count_with_status(:new, row.cohort)
+    row.size == @count_with_status_in(:new, row.cohort, choice)
       and (@latest_period() is some(latest)
         and row.by_age.size == min(max_age, latest - row.cohort) + 1)
-      and every age, cell in row.by_age { cell == @retention(row.cohort, age) }
+      and every age, cell in row.by_age { cell == @retention(row.cohort, age, choice) }
   }
 
   // A cohort's own period has events, so there's a latest period whenever there's a cohort.
-  prove every cohort in @cohorts() {
-    @count_active(cohort) >= @count_with_status(:new, cohort) > 0
+  prove every cohort in @cohorts(choice) {
+    @count_active(cohort) >= @count_with_status_in(:new, cohort, choice) > 0
   }
 
   latest = @latest_period() else return []
-  prove every cohort in @cohorts() { cohort <= latest }
-  @cohorts().map(cohort => {
-    by_age = List.filled_by(row_length(cohort, latest, max_age), age => @cell(cohort, age))
-    Row { cohort, size: @totals.whole_table().get(:new(cohort)), by_age }
+  prove every cohort in @cohorts(choice) { cohort <= latest }
+  @cohorts(choice).map(cohort => {
+    size = @total(:new(cohort), choice)
+    by_age =
+      List.filled_by(row_length(cohort, latest, max_age), age => @cell(cohort, size, age, choice))
+    Row { cohort, size, by_age }
   })
 }
 
 // Pools the cohorts that have finished this age, so that each key weighs the same. Returns none if
 // no cohort has.
-pub fn Table.average_retention(self, age: Age) -> Retention? {
+pub fn Table.average_retention(self, age: Age, choice: Choice = :all) -> Retention? {
   claim never panics
-  claim (result is none) == (@count_finished(age) == 0)
+  claim (result is none) == (@count_finished_in(age, choice) == 0)
   claim if result is some(average) {
     average.is_finished
-      and average.size == @count_finished(age)
-      and average.retained == @count_finished_and_retained(age)
+      and average.size == @count_finished_in(age, choice)
+      and average.retained == @count_finished_and_retained_in(age, choice)
   }
 
-  sizes = @totals.whole_table().cohort_sizes.nonzero
+  cohorts = @totals.whole_table().cohort_sizes.nonzero
 
   // Every key's cohort is among those that the loop visits.
-  prove every known in @histories.values() { sizes.has(known.cohort) } by {
+  prove every known in @histories.values() { cohorts.has(known.cohort) } by {
     prove @count_with_status(:new, known.cohort) > 0
     prove @totals.whole_table().get(:new(known.cohort)) > 0
   }
 
   var retained = 0, size = 0
-  for cohort, cohort_size in sizes {
-    invariant size == @histories.values()
-      .count(known => not _rest.has(known.cohort) and @has_ended(known.cohort + age))
+  for cohort, _ in cohorts {
+    invariant size == @histories.values().count(
+      known => choice.has(known.segment)
+        and not _rest.has(known.cohort)
+        and @has_ended(known.cohort + age)
+    )
     invariant retained == @histories.values().count(
-      known => not _rest.has(known.cohort)
+      known => choice.has(known.segment)
+        and not _rest.has(known.cohort)
         and @has_ended(known.cohort + age)
         and known.was_active(known.cohort + age)
     )
 
-    prove cohort_size == @totals.whole_table().get(:new(cohort))
-    prove cohort_size == @count_with_status(:new, cohort)
-    prove @totals.whole_table().get(:retained(cohort, age)) == @count_retained(cohort, age)
     prove 0 <= retained <= size <= @histories.size
-    prove 0 <= @count_retained(cohort, age) <= cohort_size <= @histories.size
     if not @has_finished_age(cohort, age) { continue }
-    add_keys(edit retained, @totals.whole_table().get(:retained(cohort, age)))
-    add_keys(edit size, cohort_size)
+    add_keys(edit retained, @total(:retained(cohort, age), choice))
+    add_keys(edit size, @total(:new(cohort), choice))
   }
 
   if size == 0 { return none }
@@ -528,25 +553,46 @@ pub spec fn Table.count_in_segment(self, name: Str) -> Int {
   @histories.values().count(known => known.segment == name)
 }
 
-pub spec fn Table.count_active(self, period: Int) -> Int {
-  @histories.values().count(known => known.was_active(period))
+pub spec fn Table.count_active_in(self, period: Int, choice: Choice) -> Int {
+  @histories.values().count(known => choice.has(known.segment) and known.was_active(period))
 }
 
+pub spec fn Table.count_with_status_in(self, status: Status, period: Int, choice: Choice) -> Int {
+  @histories.values().count(known => choice.has(known.segment) and known.has_status(status, period))
+}
+
+pub spec fn Table.count_retained_in(self, cohort: Int, age: Int, choice: Choice) -> Int {
+  @histories.values().count(known => choice.has(known.segment) and known.is_retained(cohort, age))
+}
+
+pub spec fn Table.count_finished_in(self, age: Int, choice: Choice) -> Int {
+  @histories.values().count(known => choice.has(known.segment) and @has_ended(known.cohort + age))
+}
+
+pub spec fn Table.count_finished_and_retained_in(self, age: Int, choice: Choice) -> Int {
+  @histories.values().count(
+    known => choice.has(known.segment)
+      and @has_ended(known.cohort + age)
+      and known.was_active(known.cohort + age)
+  )
+}
+
+// The same counts for the whole table.
+
+pub spec fn Table.count_active(self, period: Int) -> Int { @count_active_in(period, :all) }
+
 pub spec fn Table.count_with_status(self, status: Status, period: Int) -> Int {
-  @histories.values().count(known => known.has_status(status, period))
+  @count_with_status_in(status, period, :all)
 }
 
 pub spec fn Table.count_retained(self, cohort: Int, age: Int) -> Int {
-  @histories.values().count(known => known.is_retained(cohort, age))
+  @count_retained_in(cohort, age, :all)
 }
 
-pub spec fn Table.count_finished(self, age: Int) -> Int {
-  @histories.values().count(known => @has_ended(known.cohort + age))
-}
+pub spec fn Table.count_finished(self, age: Int) -> Int { @count_finished_in(age, :all) }
 
 pub spec fn Table.count_finished_and_retained(self, age: Int) -> Int {
-  @histories.values()
-    .count(known => @has_ended(known.cohort + age) and known.was_active(known.cohort + age))
+  @count_finished_and_retained_in(age, :all)
 }
 
 // A key's cohort is before this period, or is this period and its segment isn't after this name.

@@ -4,7 +4,7 @@
 // It imports every public module. One that it left out would be proved as a program of its own, and
 // `stet prove` would list the steps that this program never reaches as "Not proved".
 
-import ./cohorts { Age, Event, NamedEvent, Period, Table }
+import ./cohorts { Age, Choice, Event, NamedEvent, Period, Table }
 import ./report
 
 // Generic code is only proved for the types that it's called with, so each kind of key that
@@ -30,7 +30,7 @@ pub data Device { fleet: Text, serial: Int }
 // Each function is then proved for all arguments, and not just for these. Add any new one here.
 fn call_everything<K: Key + Copy + Owned>(key: K, other: K, period: Period, age: Age) {
   var activity = Table<K>.new()
-  _ = unfinished_event_keeps_averages(edit activity, key, period, age)
+  _ = unfinished_event_keeps_averages(edit activity, key, period, age, :all)
   event_moves_only_its_key(edit activity, key, period, other)
   batch_leaves_no_cohort_late(edit activity, [Event { key, period }])
 
@@ -66,13 +66,14 @@ pub fn unfinished_event_keeps_averages<K: Key + Copy + Owned>(
   key: K,
   period: Period,
   age: Age,
+  choice: Choice,
 ) -> Bool {
   require not activity.is_finished(period)
   claim result
 
-  before = activity.average_retention(age)
+  before = activity.average_retention(age, choice)
   activity.record(key, period)
-  activity.average_retention(age) == before
+  activity.average_retention(age, choice) == before
 }
 
 // An event can only move its own key, and only to an earlier cohort.

@@ -18,6 +18,23 @@ pub fn outranks(period: Period, name: Str, other_period: Period, other_name: Str
   period < other_period or (period == other_period and comes_before(name, other_name))
 }
 
+// The keys that an answer counts: the whole table's, or only those of some segments.
+pub type Choice = all | only(Set<Text>)
+
+// Chooses the segments with these names. Repeats, and segments with no keys, add nothing.
+pub fn Choice.of(names: [Text]) -> Choice {
+  claim every name: Text { result.has(name) == names.has(name) }
+
+  :only(Set.of(names))
+}
+
+pub spec fn Choice.has(self, name: Str) -> Bool {
+  match self {
+    :all => true
+    :only(names) => names.has(name)
+  }
+}
+
 pub type Segments {
   unnamed: Totals = Totals.new(),
   // A history holds its segment's position here, so a segment stays even once its keys have left.
@@ -44,6 +61,34 @@ pub fn Segments.whole_table(self) -> read Totals {
 // Returns one segment's count.
 pub fn Segments.get(self, name: Str, figure: Figure) -> Int {
   if name == unnamed { @unnamed.get(figure) } else { @named.get(name)?.get(figure) else 0 }
+}
+
+// Returns the chosen segments' counts, added up. `histories` are those that have been counted.
+pub fn Segments.total(
+  self,
+  figure: Figure,
+  choice: Choice,
+  histories: ProofOnly<List<History>>,
+) -> Int {
+  proved require histories.size <= max_keys
+  proved require @whole_table().get(figure) == histories.count(known => known.counts_in(figure))
+  proved require every name: Text {
+    @get(name, figure) == histories.count(known => known.counts_for(name, figure))
+  }
+
+  claim result == histories.count(known => choice.has(known.segment) and known.counts_in(figure))
+
+  :only(names) = choice else return @whole_table().get(figure)
+  var total = 0
+  for name in names {
+    invariant total == histories.count(
+      known => names.has(known.segment) and not _rest.has(known.segment) and known.counts_in(figure)
+    )
+
+    total += @get(name, figure)
+  }
+
+  total
 }
 
 // Returns the names of the segments that have keys, in order.

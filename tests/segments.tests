@@ -1,4 +1,4 @@
-import cohorts { Breakdown, NamedEvent, Period, Table, unnamed }
+import cohorts { Breakdown, Choice, NamedEvent, Period, Retention, Table, unnamed }
 
 const log: List<(Text, Period, Text)> = [
   ("ann", 1, "ads"),
@@ -39,6 +39,18 @@ fn listed(activity: Table<Text>) -> List<(Text, Int)> {
   activity.segments().map(segment => (segment.name, segment.key_count))
 }
 
+// Each row as its cohort, its size and the keys retained, with a * for an unfinished cell.
+fn rows_of(activity: Table<Text>, names: [Text]) -> List<Text> {
+  activity.rows(12, Choice.of(names)).map(row => {
+    cells = row.by_age.map(cell => "{if cell.is_finished { "" } else { "*" }}{cell.retained}")
+    "{row.cohort}, {row.size}: {cells.join(" ")}"
+  })
+}
+
+fn counts(keys: Breakdown) -> List<Int> {
+  [keys.active, keys.new, keys.continuing, keys.returning, keys.lapsed]
+}
+
 test "a key is in the segment that its cohort's period names" {
   activity = each(customers(), table_of(log.reversed()), batch_of(log), batch_of(log.reversed()))
   expect activity.segment_of("ann") == "ads" and activity.segment_of("bob") == "ads"
@@ -56,10 +68,60 @@ test "with no names, every key is unnamed, and with no keys there are no segment
   expect listed(activity) == [(unnamed, 2)]
 }
 
+test "one segment has its own rows, averages and breakdowns" {
+  activity = customers()
+  ads = Choice.of(["ads"])
+  expect rows_of(activity, ["ads"]) == ["1, 2: 2 1 *2"]
+  expect activity.cohorts(ads) == [1] and activity.retention(2, 0, ads) is none
+  expect activity.retention(1, 2, ads) == Retention { retained: 2, size: 2, is_finished: false }
+  expect activity.average_retention(1, ads) == Retention { retained: 1, size: 2, is_finished: true }
+  expect activity.average_retention(2, ads) is none
+  expect counts(activity.breakdown(3, ads)) == [2, 0, 1, 1, 0]
+  expect not activity.breakdown(3, ads).is_finished
+  expect counts(activity.breakdown(3, Choice.of(["web"]))) == [1, 0, 1, 0, 1]
+  expect counts(activity.breakdown(3, Choice.of([unnamed]))) == [1, 0, 1, 0, 0]
+  expect counts(activity.breakdown(3)) == [4, 0, 3, 1, 1]
+}
+
+test "several segments are pooled, and each counts once" {
+  activity = customers()
+  names: List<Text> = ["ads", "web", "ads", "shop"]
+  expect activity.key_count(Choice.of(names)) == 4
+  expect rows_of(activity, names) == ["1, 3: 3 2 *2", "2, 1: 1 *1"]
+  expect activity.average_retention(1, Choice.of(names)) is Retention { retained: 2, size: 3, .. }
+}
+
+test "a segment with no keys, or no segment at all, counts no keys" {
+  activity = customers()
+  choice = each(Choice.of(["shop"]), Choice.of([]))
+  expect activity.key_count(choice) == 0
+  expect activity.cohorts(choice).is_empty() and activity.rows(12, choice).is_empty()
+  expect activity.average_retention(each(0..4), choice) is none
+  expect counts(activity.breakdown(2, choice)) == [0, 0, 0, 0, 0]
+  expect activity.breakdown(2, choice).is_finished
+}
+
+test "every segment's rows run to the whole table's latest period" {
+  var activity = customers()
+  activity.record("fay", 4, "shop")
+  expect rows_of(activity, ["ads"]) == ["1, 2: 2 1 *2 *0"]
+  expect rows_of(activity, ["shop"]) == ["4, 1: *1"]
+  for age in 0..5 {
+    expect activity.average_retention(age, Choice.of(["shop"])) is none
+    for name in ["ads", "web", unnamed] {
+      choice = Choice.of([name])
+      expect activity.average_retention(age, choice) == customers().average_retention(age, choice)
+    }
+  }
+}
+
 test "a late event decides its key's segment afresh" {
   var activity = customers()
   activity.record("dee", 1, "ads")
   expect listed(activity) == [("ads", 3), ("web", 1), (unnamed, 1)]
+  expect rows_of(activity, ["ads"]) == ["1, 3: 3 2 *3"]
+  expect activity.cohorts(Choice.of(["web"])) == [1]
+  expect counts(activity.breakdown(3, Choice.of(["web"]))) == [0, 0, 0, 0, 1]
 }
 
 test "so does a late event that names none" {
@@ -139,4 +201,22 @@ test "a batch with many names for one key is quick, whichever way it runs" {
   events.insert(0, NamedEvent { key: 1, period: cohort })
   activity.record_all_named(events)
   expect activity.segment_of(1) == "00000" and activity.segments().size == 1
+}
+
+// So would this, if an answer visited the keys, or the segments that weren't chosen.
+test "answers are quick, however many keys and segments there are" {
+  count = 50_000
+  choice = Choice.of(["ads", unnamed])
+  var activity = Table<Int>.new()
+  activity.finish_through(1)
+  for at in 0..count {
+    activity.record(3 * at, 1, "ads")
+    activity.record(3 * at + 1, 1)
+    activity.record(3 * at + 2, 1, "model {at}")
+    size = 2 * (at + 1)
+    expect activity.key_count(choice) == size and activity.breakdown(2, choice).lapsed == size
+    expect activity.rows(0, choice)[0].size == size
+    expect activity.average_retention(0, choice)?.size == size
+    expect activity.breakdown(1).active == 3 * (at + 1)
+  }
 }
