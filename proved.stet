@@ -56,6 +56,7 @@ fn call_everything<K: Key + Copy + Owned>(key: K, other: K, period: Period, age:
   _ = activity.average_retention(age)
   _ = report.retention(activity, age, number_of)
   _ = report.breakdown(activity, period, period, number_of)
+  _ = report.comparison(activity, age)
 }
 
 fn number_of(period: Period) -> Text { "{period}" }

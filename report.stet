@@ -6,7 +6,7 @@ must not panic
 
 import unicode { Align }
 
-import ./cohorts { Age, Period, Retention, Table }
+import ./cohorts { Age, Choice, Period, Retention, Row, Segment, Table, unnamed }
 
 // Returns a line for each cohort, with a column for each age up to `max_age`, and then the
 // averages. A * marks a period that isn't finished, and a - an age that no cohort has finished.
@@ -14,22 +14,37 @@ pub fn retention<K: Key + Copy + Owned>(
   activity: Table<K>,
   max_age: Age,
   name_of: fn(Period) -> Text,
+  choice: Choice = :all,
 ) -> Text {
-  rows = activity.rows(max_age)
-  age_count = rows.first()?.by_age.size else 0  // The earliest cohort has the longest row.
-
-  var heading: List<Text> = ["cohort", "size"], averages: List<Text> = ["average", ""]
-  for age in 0..age_count {
-    heading.push("age {age}")
-    averages.push(activity.average_retention(age).map(percent) else "-")
-  }
-
-  var lines: List<List<Text>> = [heading]
+  rows = activity.rows(max_age, choice)
+  age_count = count_ages(rows)
+  var lines: List<List<Text>> = [heading("cohort", "size", age_count)]
   for row in rows {
     lines.push([name_of(row.cohort), "{row.size}"] + row.by_age.map(percent))
   }
 
-  if not rows.is_empty() { lines.push(averages) }
+  if not rows.is_empty() {
+    lines.push(averages("average", "", activity, age_count, choice))
+  }
+
+  aligned(lines)
+}
+
+// Returns a line of averages for each segment, and then "all" for the whole table, at the ages that
+// `retention` has. The unnamed are shown as "(none)".
+pub fn comparison<K: Key + Copy + Owned>(activity: Table<K>, max_age: Age) -> Text {
+  age_count = count_ages(activity.rows(max_age))
+  var lines: List<List<Text>> = [heading("segment", "keys", age_count)]
+  for Segment { name, key_count } in activity.segments() {
+    label = if name == unnamed { "(none)" } else { name[..] }
+    lines.push(averages(label, "{key_count}", activity, age_count, Choice.of([name])))
+  }
+
+  key_count = activity.key_count()
+  if key_count > 0 {
+    lines.push(averages("all", "{key_count}", activity, age_count, :all))
+  }
+
   aligned(lines)
 }
 
@@ -40,12 +55,13 @@ pub fn breakdown<K: Key + Copy + Owned>(
   first: Period,
   last: Period,
   name_of: fn(Period) -> Text,
+  choice: Choice = :all,
 ) -> Text {
   var lines: List<List<Text>> = [
     ["period", "active", "new", "continuing", "returning", "lapsed", "net"],
   ]
   for period in first..=last {
-    keys = activity.breakdown(period)
+    keys = activity.breakdown(period, choice)
     name = name_of(period) + unfinished_mark(keys.is_finished)
     counts = [
       keys.active,
@@ -59,6 +75,30 @@ pub fn breakdown<K: Key + Copy + Owned>(
   }
 
   aligned(lines)
+}
+
+// The earliest cohort has the longest row.
+fn count_ages(rows: [Row]) -> Size { rows.first()?.by_age.size else 0 }
+
+fn heading(label: Str, size: Str, age_count: Size) -> List<Text> {
+  var line: List<Text> = [label, size]
+  for age in 0..age_count { line.push("age {age}") }
+  line
+}
+
+fn averages<K: Key + Copy + Owned>(
+  label: Str,
+  size: Str,
+  activity: Table<K>,
+  age_count: Size,
+  choice: Choice,
+) -> List<Text> {
+  var line: List<Text> = [label, size]
+  for age in 0..age_count {
+    line.push(activity.average_retention(age, choice).map(percent) else "-")
+  }
+
+  line
 }
 
 fn percent(cell: Retention) -> Text {
