@@ -1,5 +1,5 @@
 // No valid period or age may stop a caller's program, so these try the ends of both ranges.
-import cohorts { Age, Breakdown, Period, Table }
+import cohorts { Age, Breakdown, Choice, Period, Table }
 import cohorts/report
 
 const last_period: Period = (1 << 62) - 1
@@ -31,6 +31,24 @@ test "a key can be active in any two periods, in either order" {
   expect activity.rows(2)[0].by_age.size == min(2, last_period - cohort) + 1
   for period in edges {
     expect activity.breakdown(period).active == Int(period == one or period == other)
+  }
+}
+
+test "such a key takes both periods along when it changes segment" {
+  one = each(edges)
+  other = each(edges)
+  var activity = Table<Int>.new()
+  activity.record(7, one, "web")
+  activity.record(7, other, "web")
+  activity.record(7, min(one, other), "ads")
+  activity.finish_through(last_period)
+
+  ads = Choice.of(["ads"])
+  expect activity.rows(2, ads) == activity.rows(2)
+  expect activity.average_retention(max(one, other) - min(one, other), ads)?.retained == 1
+  for period in edges {
+    expect activity.breakdown(period, ads) == activity.breakdown(period)
+    expect activity.breakdown(period, Choice.of(["web"])) is Breakdown { active: 0, lapsed: 0, .. }
   }
 }
 

@@ -1,5 +1,7 @@
 // Compares the package with a plain list of events, which is searched afresh for every answer.
-import cohorts { Breakdown, Event, Period, Retention, Row, Status, Table }
+import cohorts {
+  Breakdown, Choice, Event, NamedEvent, Period, Retention, Row, Segment, Status, Table,
+}
 import cohorts/report
 
 // The model numbers its four keys, and each test gives the table a real key for each number.
@@ -14,7 +16,20 @@ const periods: List<Int> = [-2, -1, 0, 1, 2, 61, 62, 63, 64, 126, 127]
 type Pick = Int where 0 <= it < 11
 type Step = record(Device, Pick) | record_all(List<(Device, Pick)>) | finish(Pick)
 
-type Model { events: List<(Int, Int)> = [], finished: List<Int> = [] }
+// These are in the order that the segments are listed in, so the lowest number wins.
+const names: List<Text> = ["Web", "ads", "all", "\u{e9}", ""]
+
+type Name = Int where 0 <= it < 5
+type NamedStep = unnamed(Step) | record(Device, Pick, Name) | record_all(List<(Device, Pick, Name)>)
+
+type Model {
+  events: List<(Int, Int)> = [],
+  finished: List<Int> = [],
+  // The key, period and name of each event that gave one.
+  named: List<(Int, Int, Int)> = [],
+  // The periods in which keys that weren't chosen were active.
+  others: List<Int> = [],
+}
 
 fn Model.was_active(self, key: Int, period: Int) -> Bool { @events.has((key, period)) }
 
@@ -22,6 +37,28 @@ fn Model.is_finished(self, period: Int) -> Bool { @finished.any(last => period <
 
 fn Model.cohort_of(self, key: Int) -> Int? {
   @events.filter(event => event.0 == key).map(event => event.1).min()
+}
+
+fn Model.segment_of(self, key: Int) -> Text? {
+  cohort = try @cohort_of(key)
+  given = @named.filter(event => event.0 == key and event.1 == cohort).map(event => event.2)
+  if given.min() is some(name) { names[name] } else { "" }
+}
+
+fn Model.segments(self) -> List<Segment> {
+  names
+    .map(name => Segment { name, key_count: devices.count(key => @segment_of(key) == name) })
+    .filter(segment => segment.key_count > 0)
+}
+
+// Returns the model of just some segments' keys.
+fn Model.only(self, chosen: [Text]) -> Model {
+  kept = devices.filter(key => @segment_of(key) is some(name) and chosen.has(name))
+  Model {
+    ..self,
+    events: @events.filter(event => kept.has(event.0)),
+    others: @events.filter(event => not kept.has(event.0)).map(event => event.1),
+  }
 }
 
 fn Model.status_of(self, key: Int, period: Int) -> Status? {
@@ -54,7 +91,7 @@ fn Model.retention(self, cohort: Int, age: Int) -> Retention? {
 }
 
 fn Model.rows(self, max_age: Int) -> List<Row> {
-  seen = @events.map(event => event.1) + @finished
+  seen = @events.map(event => event.1) + @others + @finished
   periods.filter_map(cohort => {
     size = (try @retention(cohort, 0)).size
     ages = List
@@ -89,6 +126,22 @@ fn Model.retention_report(self, max_age: Int) -> List<Text> {
   [heading] + lines + [averages]
 }
 
+fn Model.comparison(self, max_age: Int) -> List<Text> {
+  ages = List.filled_by(@rows(max_age).map(row => row.by_age.size).max() else 0, age => age)
+  var parts = @segments().map(segment => {
+    label: Text = if segment.name == "" { "(none)" } else { segment.name }
+    (label, @only([segment.name]))
+  })
+
+  if not @events.is_empty() { parts.push(("all", self)) }
+
+  heading: Text = "segment keys" + ages.map(age => " age {age}").join("")
+  [heading] + parts.map(((label, part)) => {
+    averages = ages.map(age => part.average_retention(age).map(percent) else "-")
+    "{label} {devices.count(key => part.cohort_of(key) is not none)} {averages.join(" ")}"
+  })
+}
+
 fn Model.breakdown_line(self, period: Int) -> Text {
   keys = @breakdown(period)
   mark = if keys.is_finished { "" } else { "*" }
@@ -108,38 +161,72 @@ fn single_spaced(text: Str) -> List<Text> {
   text.lines().map(line => line.words().list().join(" "))
 }
 
-fn expect_same_reports<K: Key + Copy + Owned>(activity: Table<K>, model: Model) {
+fn expect_same_reports<K: Key + Copy + Owned>(activity: Table<K>, model: Model, choice: Choice) {
   for max_age in [0, 1, 3, 64] {
-    expect single_spaced(report.retention(activity, max_age, name_of))
+    expect single_spaced(report.retention(activity, max_age, name_of, choice))
       == model.retention_report(max_age)
   }
 
-  expect single_spaced(report.breakdown(activity, -3, 3, name_of))[1..]
+  expect single_spaced(report.breakdown(activity, -3, 3, name_of, choice))[1..]
     == List.filled_by(7, at => model.breakdown_line(at - 3))
 }
 
+const asked_periods: List<Int> = periods + [-3, 3, 4, 65, 128]
+
 fn expect_agreement<K: Key + Copy + Owned>(activity: Table<K>, keys: [K], model: Model) {
-  first_periods = devices.filter_map(key => model.cohort_of(key))
-  expect activity.key_count() == first_periods.size
-  expect activity.cohorts().map(cohort => Int(cohort)) == Set.of(first_periods).keys().sorted()
+  expect activity.segments() == model.segments()
   for key in devices {
     expect activity.cohort_of(keys[key]).map(cohort => Int(cohort)) == model.cohort_of(key)
-  }
-
-  for max_age in [0, 3] { expect activity.rows(max_age) == model.rows(max_age) }
-
-  for period in periods + [-3, 3, 4, 65, 128] {
-    expect activity.breakdown(period) == model.breakdown(period)
-    for key in devices {
+    expect activity.segment_of(keys[key]) == model.segment_of(key)
+    for period in asked_periods {
       expect activity.was_active(keys[key], period) == model.was_active(key, period)
       expect activity.status_of(keys[key], period) == model.status_of(key, period)
     }
   }
 
+  expect_same_counts(activity, model, :all)
+}
+
+fn expect_same_counts<K: Key + Copy + Owned>(activity: Table<K>, model: Model, choice: Choice) {
+  first_periods = devices.filter_map(key => model.cohort_of(key))
+  expect activity.key_count(choice) == first_periods.size
+  expect activity.cohorts(choice).map(cohort => Int(cohort))
+    == Set.of(first_periods).keys().sorted()
+  for max_age in [0, 3] { expect activity.rows(max_age, choice) == model.rows(max_age) }
+  for period in asked_periods {
+    expect activity.breakdown(period, choice) == model.breakdown(period)
+  }
+
   for age in [0, 1, 2, 3, 62, 63, 64, 65, 127, 128, 129] {
-    expect activity.average_retention(age) == model.average_retention(age)
+    expect activity.average_retention(age, choice) == model.average_retention(age)
     for cohort in periods {
-      expect activity.retention(cohort, age) == model.retention(cohort, age)
+      expect activity.retention(cohort, age, choice) == model.retention(cohort, age)
+    }
+  }
+}
+
+fn take_step<K: Key + Copy + Owned>(
+  edit activity: Table<K>,
+  edit model: Model,
+  keys: [K],
+  step: Step,
+) {
+  match step {
+    :record(key, pick) => {
+      activity.record(keys[key], periods[pick])
+      model.events.push((key, periods[pick]))
+    }
+    :record_all(batch) => {
+      activity.record_all(batch.map(((key, pick)) => Event<K> {
+        key: keys[key],
+        period: periods[pick],
+      }))
+
+      for (key, pick) in batch { model.events.push((key, periods[pick])) }
+    }
+    :finish(pick) => {
+      activity.finish_through(periods[pick])
+      model.finished.push(periods[pick])
     }
   }
 }
@@ -147,29 +234,11 @@ fn expect_agreement<K: Key + Copy + Owned>(activity: Table<K>, keys: [K], model:
 fn take_steps<K: Key + Copy + Owned>(keys: [K], steps: [Step]) {
   var activity = Table<K>.new(), model = Model {}
   for step in steps {
-    match step {
-      :record(key, pick) => {
-        activity.record(keys[key], periods[pick])
-        model.events.push((key, periods[pick]))
-      }
-      :record_all(batch) => {
-        activity.record_all(batch.map(((key, pick)) => Event<K> {
-          key: keys[key],
-          period: periods[pick],
-        }))
-
-        for (key, pick) in batch { model.events.push((key, periods[pick])) }
-      }
-      :finish(pick) => {
-        activity.finish_through(periods[pick])
-        model.finished.push(periods[pick])
-      }
-    }
-
+    take_step(edit activity, edit model, keys, step)
     expect_agreement(activity, keys, model)
   }
 
-  expect_same_reports(activity, model)
+  expect_same_reports(activity, model, :all)
 }
 
 test "every answer agrees with a plain list of events" (steps: List<Step>) {
@@ -194,4 +263,49 @@ test "so it does with record keys that share their fields" (steps: List<Step>) {
     Account { team: "a", name: "c", seat: 0 },
   ]
   take_steps(accounts, steps)
+}
+
+fn Model.record(edit self, key: Device, pick: Pick, name: Name) {
+  @events.push((key, periods[pick]))
+  @named.push((key, periods[pick], name))
+}
+
+test "so it does with segments, for any choice of them" (
+  steps: List<NamedStep>,
+  picked: List<Name>,
+) {
+  set_time_limit(120s)
+
+  chosen = picked.first_items(3).map(name => names[name])
+  var activity = Table<Int>.new(), model = Model {}
+  for step in steps {
+    match step {
+      :unnamed(plain) => take_step(edit activity, edit model, devices, plain)
+      :record(key, pick, name) => {
+        activity.record(key, periods[pick], names[name])
+        model.record(key, pick, name)
+      }
+      :record_all(batch) => {
+        activity.record_all_named(batch.map(((key, pick, name)) => NamedEvent<Int> {
+          key,
+          period: periods[pick],
+          segment: names[name],
+        }))
+
+        for (key, pick, name) in batch { model.record(key, pick, name) }
+      }
+    }
+
+    expect_agreement(activity, devices, model)
+    expect_same_counts(activity, model.only(chosen), Choice.of(chosen))
+  }
+
+  for name in names {
+    expect_same_counts(activity, model.only([name]), Choice.of([name]))
+  }
+
+  expect_same_reports(activity, model.only(chosen), Choice.of(chosen))
+  for max_age in [0, 3] {
+    expect single_spaced(report.comparison(activity, max_age)) == model.comparison(max_age)
+  }
 }
