@@ -171,6 +171,13 @@ pub fn Table.record_all(edit self, take events: List<Event<K>>) {
 
   claim @last_finished == old @last_finished
 
+  // No key moves unless the batch has an earlier event for it.
+  claim if every event in old events {
+    (old self).cohort_of(event.key) is some(cohort) and cohort <= event.period
+  } {
+    every key: K { @cohort_of(key) == (old self).cohort_of(key) }
+  }
+
   // A key that's new, or moves to an earlier cohort, is unnamed. The others keep their segments.
   claim every key: K {
     if @cohort_of(key) == (old self).cohort_of(key) {
@@ -241,8 +248,42 @@ pub fn Table.record_all_named(edit self, events: [NamedEvent<K>]) {
   }
 
   // Sorting the whole batch by name would do too, but takes three times as long.
-  for key, first in first_events(events) { @record(key, first.period, first.segment) }
-  @record_all(events.map(event => Event<K> { key: event.key, period: event.period }))
+  firsts = first_events(events)
+  for key, first in firsts {
+    invariant @last_finished == old @last_finished
+    invariant every other: K {
+      every period: Period {
+        @was_active(other, period)
+          == ((old self).was_active(other, period)
+            or (not _rest.has(other) and firsts.get(other) is some(done) and done.period == period))
+      }
+    }
+
+    invariant every other: K {
+      if not _rest.has(other)
+          and firsts.get(other) is some(done)
+          and not (old self).is_no_worse(other, done.period, done.segment) {
+        @cohort_of(other) == done.period and @segment_of(other) == done.segment
+      } else {
+        @cohort_of(other) == (old self).cohort_of(other)
+          and @segment_of(other) == (old self).segment_of(other)
+      }
+    }
+
+    @record(key, first.period, first.segment)
+  }
+
+  // Every key now has its cohort and its segment, so the rest is only activity.
+  prove every event in events { @is_no_worse(event.key, event.period, event.segment) }
+  spec decided = self
+  plain = events.map(event => Event<K> { key: event.key, period: event.period })
+  prove every event in plain {
+    @cohort_of(event.key) is some(cohort) and cohort <= event.period
+  }
+
+  @record_all(plain)
+  prove every key: K { @cohort_of(key) == decided.cohort_of(key) }
+  prove every key: K { @segment_of(key) == decided.segment_of(key) }
 }
 
 // Returns each key's earliest event, and of several, the one whose name wins.
@@ -296,6 +337,12 @@ pub fn Table.latest_period(self) -> Period? {
     if @count_active(period) > 0 or @has_ended(period) {
       result is some(latest) and period <= latest
     }
+  }
+
+  prove every period: Period {
+    @totals.whole_table().active.get(period) == @count_active(period)
+  } by {
+    prove @totals.whole_table().get(:active(period)) == @count_active(period)
   }
 
   var periods = @totals.whole_table().active.nonzero.keys()
@@ -405,10 +452,22 @@ pub fn Table.cohorts(self, choice: Choice = :all) -> List<Period> {
 
   claim every at in 1..result.size { result[at - 1] < result[at] }
 
-  @totals.whole_table().cohort_sizes.nonzero
-    .keys()
-    .filter(cohort => @total(:new(cohort), choice) > 0)
-    .sorted()
+  prove every cohort: Period {
+    @totals.whole_table().cohort_sizes.get(cohort) >= @count_with_status_in(:new, cohort, choice)
+  } by {
+    prove @totals.whole_table().get(:new(cohort)) == @count_with_status(:new, cohort)
+  }
+
+  prove every cohort: Period {
+    @total(:new(cohort), choice) == @count_with_status_in(:new, cohort, choice)
+  }
+
+  all = @totals.whole_table().cohort_sizes.nonzero.keys().sorted()
+  prove every j in 0..all.size {
+    every i in 0..j { all[i] < all[j] }
+  }
+
+  all.filter(cohort => @total(:new(cohort), choice) > 0)
 }
 
 // Returns none if the cohort has no keys.
@@ -467,6 +526,7 @@ pub fn Table.rows(self, max_age: Age, choice: Choice = :all) -> List<Row> {
 // no cohort has.
 pub fn Table.average_retention(self, age: Age, choice: Choice = :all) -> Retention? {
   claim never panics
+  claim terminates
   claim (result is none) == (@count_finished_in(age, choice) == 0)
   claim if result is some(average) {
     average.is_finished
@@ -605,4 +665,44 @@ pub spec fn Table.is_no_worse(self, key: K, period: Period, name: Str) -> Bool {
 // `is_finished`, for a number of any size.
 pub spec fn Table.has_ended(self, period: Int) -> Bool {
   @last_finished is some(last) and period <= last
+}
+
+// The part of proved.stet's `choices_add_up` that has to look at the keys.
+internal proof fn counts_add_up<K: Key + Copy + Owned>(
+  activity: Table<K>,
+  one: Choice,
+  other: Choice,
+  both: Choice,
+  period: Period,
+  age: Age,
+) {
+  require every name: Text {
+    if activity.count_in_segment(name) > 0 {
+      Int(one.has(name)) + Int(other.has(name)) == Int(both.has(name))
+    }
+  }
+
+  claim activity.key_count(one) + activity.key_count(other) == activity.key_count(both)
+  claim activity.count_active_in(period, one) + activity.count_active_in(period, other)
+    == activity.count_active_in(period, both)
+  claim every status: Status {
+    activity.count_with_status_in(status, period, one)
+        + activity.count_with_status_in(status, period, other)
+      == activity.count_with_status_in(status, period, both)
+  }
+
+  claim activity.count_retained_in(period, age, one)
+      + activity.count_retained_in(period, age, other)
+    == activity.count_retained_in(period, age, both)
+  claim activity.count_finished_in(age, one) + activity.count_finished_in(age, other)
+    == activity.count_finished_in(age, both)
+  claim activity.count_finished_and_retained_in(age, one)
+      + activity.count_finished_and_retained_in(age, other)
+    == activity.count_finished_and_retained_in(age, both)
+
+  prove every known in activity.histories.values() {
+    Int(one.has(known.segment)) + Int(other.has(known.segment)) == Int(both.has(known.segment))
+  } by {
+    prove activity.count_in_segment(known.segment) > 0
+  }
 }

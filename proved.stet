@@ -4,7 +4,7 @@
 // It imports every public module. One that it left out would be proved as a program of its own, and
 // `stet prove` would list the steps that this program never reaches as "Not proved".
 
-import ./cohorts { Age, Choice, Event, NamedEvent, Period, Table }
+import ./cohorts { Age, Breakdown, Choice, Event, NamedEvent, Period, Retention, Table }
 import ./report
 
 // Generic code is only proved for the types that it's called with, so each kind of key that
@@ -34,7 +34,10 @@ fn call_everything<K: Key + Copy + Owned>(key: K, other: K, period: Period, age:
   event_moves_only_its_key(edit activity, key, period, other)
   batch_leaves_no_cohort_late(edit activity, [Event { key, period }])
 
-  // Nothing below needs this lemma. Citing it is what has it proved for K.
+  _ = order_keeps_segment(activity, NamedEvent { key, period }, NamedEvent { key: other, period })
+
+  // Nothing below needs these lemmas. Citing them is what has them proved for K.
+  proof choices_add_up(activity, :all, :all, :all, period, age)
   proof status_follows_from_events(activity, key, period)
 
   activity.record(key, period)
@@ -101,6 +104,95 @@ pub fn batch_leaves_no_cohort_late<K: Key + Copy + Owned>(
 
   activity.record_all(events)
   prove every event in events { activity.was_active(event.key, event.period) }
+}
+
+// Two events leave every key in the same cohort and segment, whichever of them comes first.
+pub fn order_keeps_segment<K: Key + Copy + Owned>(
+  activity: Table<K>,
+  one: NamedEvent<K>,
+  other: NamedEvent<K>,
+) -> Bool {
+  claim result
+
+  var forward = copy activity, backward = copy activity
+  forward.record(one.key, one.period, one.segment)
+  forward.record(other.key, other.period, other.segment)
+  backward.record(other.key, other.period, other.segment)
+  backward.record(one.key, one.period, one.segment)
+  forward.cohort_of(one.key) == backward.cohort_of(one.key)
+    and forward.segment_of(one.key) == backward.segment_of(one.key)
+}
+
+// If two choices share out the listed segments of a third, which may be the whole table, then their
+// counts add up to its counts. So no key is in two segments, or in none.
+pub proof fn choices_add_up<K: Key + Copy + Owned>(
+  activity: Table<K>,
+  one: Choice,
+  other: Choice,
+  both: Choice,
+  period: Period,
+  age: Age,
+) {
+  spec is_shared_out = every segment in activity.segments() {
+    Int(one.has(segment.name)) + Int(other.has(segment.name)) == Int(both.has(segment.name))
+  }
+
+  claim if is_shared_out {
+    activity.key_count(one) + activity.key_count(other) == activity.key_count(both)
+  }
+
+  claim if is_shared_out {
+    breakdowns_add_up(
+      activity.breakdown(period, one),
+      activity.breakdown(period, other),
+      activity.breakdown(period, both),
+    )
+  }
+
+  claim if is_shared_out {
+    retentions_add_up(
+      activity.retention(period, age, one),
+      activity.retention(period, age, other),
+      activity.retention(period, age, both),
+    )
+  }
+
+  claim if is_shared_out {
+    retentions_add_up(
+      activity.average_retention(age, one),
+      activity.average_retention(age, other),
+      activity.average_retention(age, both),
+    )
+  }
+
+  prove every choice: Choice {
+    0
+      <= activity.count_retained_in(period, age, choice)
+      <= activity.count_with_status_in(:new, period, choice)
+  }
+
+  prove every choice: Choice {
+    0
+      <= activity.count_finished_and_retained_in(age, choice)
+      <= activity.count_finished_in(age, choice)
+  }
+
+  if is_shared_out {
+    cohorts.counts_add_up(activity, one, other, both, period, age)
+  }
+}
+
+spec fn breakdowns_add_up(one: Breakdown, other: Breakdown, both: Breakdown) -> Bool {
+  one.active + other.active == both.active
+    and one.new + other.new == both.new
+    and one.continuing + other.continuing == both.continuing
+    and one.returning + other.returning == both.returning
+    and one.lapsed + other.lapsed == both.lapsed
+}
+
+spec fn retentions_add_up(one: Retention?, other: Retention?, both: Retention?) -> Bool {
+  (one?.size else 0) + (other?.size else 0) == (both?.size else 0)
+    and (one?.retained else 0) + (other?.retained else 0) == (both?.retained else 0)
 }
 
 // A key's status follows from its events alone, so the order in which they arrived can't matter.

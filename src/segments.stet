@@ -9,6 +9,14 @@ pub const unnamed = ""
 // Names are in order of code point, with the unnamed last. That's both the order in which segments
 // are listed, and the order in which names win.
 pub fn comes_before(name: Str, other: Str) -> Bool {
+  claim if name == unnamed {
+    not result
+  } else if other == unnamed {
+    result
+  } else {
+    result == (name < other)
+  }
+
   name != unnamed and (other == unnamed or name < other)
 }
 
@@ -129,7 +137,10 @@ pub fn Segments.add_key(edit self, period: Period, name: Str) -> History {
 
   var history = History.new(period)
   history.set_segment(@id_of(name), name)
-  @totals_of(history).add_key(history)
+  prove @has_room() and @knows(history)
+  prove every figure: Figure { 0 <= @get(name, figure) <= max_keys }
+  edit totals = if history.segment_id is some(id) { @named.value_at(id) } else { @unnamed }
+  totals.add_key(history)
   if edit @whole is some(whole) { whole.add_key(history) }
   history
 }
@@ -167,45 +178,81 @@ pub fn Segments.add_event(edit self, edit history: History, period: Period, name
   }
 
   decides = outranks(period, name, history.cohort, @name_of(history))
-  if not history.has(period) { @add_period(edit history, period) }
-  if decides and name != @name_of(history) { @move_key(edit history, name) }
+  if not history.has(period) {
+    @add_period(history, period)
+    history.add(period)
+  }
+
+  if decides and name != @name_of(history) {
+    id = @id_of(name)
+    @count_history(history, -1)
+    history.set_segment(id, name)
+    @count_history(history, 1)
+  }
 }
 
-fn Segments.add_period(edit self, edit history: History, period: Period) {
+// Counts a period that's about to be added to a history.
+fn Segments.add_period(edit self, history: History, period: Period) {
   proved require @has_room() and @knows(history) and not history.was_active(period)
+  claim @knows_all_of(old self)
+  claim every figure: Figure {
+    @whole_table().get(figure) - (old self).whole_table().get(figure)
+      == Int(history.would_count_in(figure, period)) - Int(history.counts_in(figure))
+  }
 
-  @totals_of(history).add_period(history, period)
+  claim every name: Text {
+    every figure: Figure {
+      @get(name, figure) - (old self).get(name, figure)
+        == if name == history.segment {
+          Int(history.would_count_in(figure, period)) - Int(history.counts_in(figure))
+        } else {
+          0
+        }
+    }
+  }
+
+  prove every figure: Figure { 0 <= @get(history.segment, figure) <= max_keys }
+  edit totals = if history.segment_id is some(id) { @named.value_at(id) } else { @unnamed }
+  totals.add_period(history, period)
   if edit @whole is some(whole) { whole.add_period(history, period) }
-  history.add(period)
 }
 
-fn Segments.move_key(edit self, edit history: History, name: Str) {
-  proved require @knows(history) and name != history.segment
+// Adds a key to its segment if `change` is 1, or takes it out if that's -1.
+fn Segments.count_history(edit self, history: History, change: Int) {
+  proved require @knows(history) and @whole is not none and (change == 1 or change == -1)
+  proved require every figure: Figure { -1 <= @get(history.segment, figure) <= max_keys + 1 }
+  claim @knows_all_of(old self) and identical(@whole, old @whole)
+  claim every name: Text {
+    every figure: Figure {
+      @get(name, figure) - (old self).get(name, figure)
+        == if history.counts_for(name, figure) { change } else { 0 }
+    }
+  }
 
-  id = @id_of(name)
-  @totals_of(history).count_history(history, -1)
-  history.set_segment(id, name)
-  @totals_of(history).count_history(history, 1)
+  edit totals = if history.segment_id is some(id) { @named.value_at(id) } else { @unnamed }
+  totals.count_history(history, change)
 }
 
 // Adds the segment if it's new.
 fn Segments.id_of(edit self, name: Str) -> SegmentId {
+  claim @is_id_of(result, name) and @knows_all_of(old self)
+  claim identical(@whole_table(), (old self).whole_table())
+  claim every other: Text {
+    every figure: Figure { @get(other, figure) == (old self).get(other, figure) }
+  }
+
   if name == unnamed { return none }
   if @whole is none { @whole = @unnamed }
   u32(@named.position_or_insert(name, Totals.new()))
 }
 
-fn Segments.totals_of(edit self, history: History) -> edit Totals {
-  if history.segment_id is some(id) { @named.value_at(id) } else { @unnamed }
-}
-
 // A history's id stands for its segment.
 pub spec fn Segments.knows(self, history: History) -> Bool {
-  if history.segment_id is some(id) {
-    id < @named.size and @named.key_at(id) == history.segment
-  } else {
-    history.segment == unnamed
-  }
+  @is_id_of(history.segment_id, history.segment)
+}
+
+spec fn Segments.is_id_of(self, id: SegmentId, name: Str) -> Bool {
+  if id is some(at) { at < @named.size and @named.key_at(at) == name } else { name == unnamed }
 }
 
 // No id has changed its meaning.

@@ -40,6 +40,7 @@ pub fn Totals.add_key(edit self, history: History) {
     @get(figure) == (old self).get(figure) + Int(history.counts_in(figure))
   }
 
+  proof each_count_has_room(self)
   @keys += 1
   @cohort_sizes.add(history.cohort, 1)
   @active.add(history.cohort, 1)
@@ -54,6 +55,7 @@ pub fn Totals.add_period(edit self, history: History, period: Period) {
       == Int(history.would_count_in(figure, period)) - Int(history.counts_in(figure))
   }
 
+  proof each_count_has_room(self)
   @active.add(period, 1)
   if history.has(period - 1) { @continuing.add(period, 1) }
   if history.has(period + 1) { @continuing.add(period + 1, 1) }
@@ -74,6 +76,7 @@ pub fn Totals.count_history(edit self, history: History, change: Int) {
     @get(figure) - (old self).get(figure) == if history.counts_in(figure) { change } else { 0 }
   }
 
+  proof each_count_has_room(self)
   @keys += change
   @count_in_cohort(history, history.cohort, change)
   ages = history.active_ages()
@@ -142,4 +145,28 @@ fn Totals.count_in_cohort(edit self, history: History, cohort: Period, change: I
 // Every total is far from overflowing, even in the middle of an event.
 pub spec fn Totals.has_room(self) -> Bool {
   every figure: Figure { -1 <= @get(figure) <= max_keys + 1 }
+}
+
+proof fn each_count_has_room(totals: Totals) {
+  require totals.has_room()
+  claim -1 <= totals.keys <= max_keys + 1
+  claim totals.cohort_sizes.is_within(max_keys + 1) and totals.active.is_within(max_keys + 1)
+  claim totals.continuing.is_within(max_keys + 1) and totals.retained.is_within(max_keys + 1)
+
+  prove totals.keys == totals.get(:keys)
+  prove every period: Period { -1 <= totals.cohort_sizes.get(period) <= max_keys + 1 } by {
+    prove totals.cohort_sizes.get(period) == totals.get(:new(period))
+  }
+
+  prove every period: Period { -1 <= totals.active.get(period) <= max_keys + 1 } by {
+    prove totals.active.get(period) == totals.get(:active(period))
+  }
+
+  prove every period: Period { -1 <= totals.continuing.get(period) <= max_keys + 1 } by {
+    prove totals.continuing.get(period) == totals.get(:continuing(period))
+  }
+
+  prove every cell: (Period, Age) { -1 <= totals.retained.get(cell) <= max_keys + 1 } by {
+    prove totals.retained.get(cell) == totals.get(:retained(cell.0, cell.1))
+  }
 }
