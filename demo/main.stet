@@ -1,5 +1,5 @@
-// A subscription service's first months, before and after a late event.
-import cohorts { Event, Period, Table }
+// A subscription service's first months, before and after a late event, and then by plan.
+import cohorts { Choice, Event, NamedEvent, Period, Table }
 import cohorts/report
 
 // Each subscriber, and the months of 2026 in which they signed in.
@@ -40,4 +40,19 @@ fn main() {
   activity.record("flo", january)
   Console.print("A late event moves flo from March's cohort to January's.\n")
   Console.print(report.retention(activity, 12, month_name))
+
+  // A name in a subscriber's first month sets their segment, so ann's upgrade is just activity.
+  activity.record_all_named([
+    NamedEvent { key: "ann", period: january, segment: "basic" },
+    NamedEvent { key: "bob", period: january, segment: "basic" },
+    NamedEvent { key: "cy", period: january, segment: "pro" },
+    NamedEvent { key: "dee", period: january + 1, segment: "pro" },
+    NamedEvent { key: "ann", period: april, segment: "pro" },
+  ])
+  Console.print("By the plan that each subscriber started on.\n")
+  Console.print(report.comparison(activity, 12))
+
+  plan = activity.segment_of("ann") else panic("ann has signed in")
+  Console.print("Just those who started on {plan}, as ann did.\n")
+  Console.print(report.breakdown(activity, january, april, month_name, Choice.of([plan])))
 }

@@ -15,7 +15,7 @@ cd "$work/user"
 stet add "$package" local/cohorts
 
 cat > src/main.stet <<'END'
-import local/cohorts { Event, Table }
+import local/cohorts { Choice, Event, NamedEvent, Table, unnamed }
 import local/cohorts/report
 
 type Plan = free | paid(Int)
@@ -38,6 +38,12 @@ fn main() {
   Console.print("rate: {activity.retention(1, 1)?.rate() else 0.0}")
   Console.print("pooled: {activity.average_retention(0)?.size else 0}")
   Console.print("new: {activity.status_of(free, 2) == :new}, seen: {activity.was_active(free, 1)}")
+
+  activity.record(paid, 1, "web")
+  activity.record_all_named([NamedEvent { key: paid, period: 1, segment: "ads" }])
+  Console.print(report.comparison(activity, 1))
+  Console.print(report.retention(activity, 1, period => "{period}", Choice.of([unnamed])))
+  Console.print("segment: {activity.segment_of(paid) else "?"} of {activity.segments().size}")
 }
 END
 stet fmt
@@ -57,4 +63,14 @@ cohort: 1, net: -2
 rate: 1
 pooled: 2
 new: true, seen: false
+segment  keys   age 0   age 1
+ads         1  100.0%  100.0%
+(none)      1  100.0%       -
+all         2  100.0%  100.0%
+
+cohort   size   age 0
+2           1  100.0%
+average        100.0%
+
+segment: ads of 2
 END
