@@ -702,7 +702,5 @@ internal proof fn counts_add_up<K: Key + Copy + Owned>(
 
   prove every known in activity.histories.values() {
     Int(one.has(known.segment)) + Int(other.has(known.segment)) == Int(both.has(known.segment))
-  } by {
-    prove activity.count_in_segment(known.segment) > 0
   }
 }

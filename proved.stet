@@ -36,9 +36,11 @@ fn call_everything<K: Key + Copy + Owned>(key: K, other: K, period: Period, age:
 
   _ = order_keeps_segment(activity, NamedEvent { key, period }, NamedEvent { key: other, period })
 
-  // Nothing below needs these lemmas. Citing them is what has them proved for K.
-  proof choices_add_up(activity, :all, :all, :all, period, age)
+  // Nothing below needs this lemma. Citing it is what has it proved for K.
   proof status_follows_from_events(activity, key, period)
+
+  // The same goes for this one.
+  proof choices_add_up(activity, :all, :all, :all, period, age)
 
   activity.record(key, period)
   activity.record_all([Event { key: other, period }])

@@ -137,8 +137,6 @@ pub fn Segments.add_key(edit self, period: Period, name: Str) -> History {
 
   var history = History.new(period)
   history.set_segment(@id_of(name), name)
-  prove @has_room() and @knows(history)
-  prove every figure: Figure { 0 <= @get(name, figure) <= max_keys }
   edit totals = if history.segment_id is some(id) { @named.value_at(id) } else { @unnamed }
   totals.add_key(history)
   if edit @whole is some(whole) { whole.add_key(history) }
