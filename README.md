@@ -2,8 +2,8 @@
 
 A Stet package that answers "how many of one month's newcomers are still active later?" You feed it
 keys, such as subscribers or devices, with the periods in which they were active. It gives you
-retention by cohort (a key's first period) and age, and each period's gains and losses. Events may
-repeat, and may arrive in any order.
+retention by cohort (a key's first period) and age, and each period's gains and losses, for all keys
+or by segment. Events may repeat, and may arrive in any order.
 
 Add it to your project with `stet add PATH_TO_THIS_FOLDER local/cohorts`.
 
@@ -40,16 +40,18 @@ so check a number from outside with `Period.of(n)` or `Age.of(n)`.
 
 | Call | What it does |
 |-|-|
-| `record(key, period)` | Records one event. |
+| `record(key, period)`, `record(key, period, segment)` | Records one event. |
 | `record_all(events)` | Records a list of `Event { key, period }`, oldest first. |
+| `record_all_named(events)` | Records a list of `NamedEvent { key, period, segment }`, where `segment` can be left out. |
 | `finish_through(period)` | Marks that period and all earlier ones as finished. They still take late events. |
 | `retention(cohort, age)` | Gives the cohort's `size`, how many were `retained` (active at that age), and their `rate()`. It's none for an empty cohort. |
 | `rows(max_age)` | Gives the whole table, as far as `latest_period()` and `max_age`. |
 | `average_retention(age)` | Pools the cohorts that have finished that age, so each key weighs the same. It's none if no cohort has. |
 | `breakdown(period)` | Counts the period's `active` keys and those of each status, and has their `net_change()`. |
-| `cohort_of(key)`, `status_of(key, period)`, `was_active(key, period)` | Look up one key. |
-| `cohorts()`, `key_count()`, `latest_period()`, `is_finished(period)` | Describe the table. |
+| `cohort_of(key)`, `segment_of(key)`, `status_of(key, period)`, `was_active(key, period)` | Look up one key. |
+| `cohorts()`, `segments()`, `key_count()`, `latest_period()`, `is_finished(period)` | Describe the table. |
 | `report.retention`, `report.breakdown` | Format a table as text, with your names for the periods. |
+| `report.comparison(table, max_age)` | Sets the segments' averages side by side, as text. |
 
 | A key's status | Active in this period | Active in the one before | Active at any earlier time |
 |-|-|-|-|
@@ -61,15 +63,72 @@ so check a number from outside with `Period.of(n)` or `Age.of(n)`.
 Until a period is finished, a key that just hasn't been seen yet counts as lapsed. So check
 `is_finished(period)` before you act on that status.
 
+## Segments
+An event may name a segment, such as a plan, a channel or a device model. One table then answers for
+all of them, and a customer who upgrades doesn't show as lapsed.
+
+```stet
+import local/cohorts { Choice, NamedEvent, Table, unnamed }
+import local/cohorts/report
+
+fn main() {
+  var activity = Table<Text>.new()
+  activity.record("ann", 1, "basic")
+  activity.record("ann", 2, "pro")  // She upgraded, and still counts for the plan she started on.
+  activity.record_all_named([
+    NamedEvent { key: "bob", period: 1, segment: "basic" },
+    NamedEvent { key: "cy", period: 1, segment: "pro" },
+    NamedEvent { key: "cy", period: 2 },
+    NamedEvent { key: "dee", period: 2 },
+  ])
+  activity.finish_through(2)
+
+  Console.print(report.comparison(activity, 12))
+  choice = Choice.of(["basic", unnamed])
+  Console.print("Basic or unnamed, and active in month 2: {activity.breakdown(2, choice).active}")
+}
+```
+```text
+segment  keys   age 0   age 1
+basic       2  100.0%   50.0%
+pro         1  100.0%  100.0%
+(none)      1  100.0%       -
+all         4  100.0%   66.7%
+
+Basic or unnamed, and active in month 2: 2
+```
+
+**A key's segment is the one named in its cohort's period.** A name is any text, compared exactly.
+- Names in later periods don't matter.
+- If that period has several, the first by Unicode code point wins, so "Web" beats "ads". Any name
+  beats none. So an event that repeats a key and period adds no activity, but can still change the
+  segment, even in a finished period.
+- If it has none, the key is in the segment `unnamed`, which is empty text. That's what `segment_of`
+  gives for it, whereas it gives none for an unknown key.
+- When a late event moves a key to an earlier cohort, that period decides afresh, even if it names
+  none. A key that changes segment takes its whole history along.
+
+`segments()` gives the `name` and `key_count` of each segment that has keys, in code point order with
+the unnamed last.
+
+**To count only some segments,** pass `Choice.of(names)` as the last argument of `key_count`,
+`cohorts`, `retention`, `rows`, `average_retention`, `breakdown`, `report.retention` or
+`report.breakdown`. Their keys are pooled, so each weighs the same. A name counts once however often
+it's given, one with no keys adds nothing, and `Choice.of([])` counts no keys. Finished periods and
+the latest period are always the whole table's.
+
 ## What it costs
 A key's bitmap is one word for its first 64 periods, and grows only for later stretches of 64 in
 which it was active. No count has to visit the keys. In one run, 14 million events for a million Int
-keys over 24 periods took 1.5 seconds and 64 MB.
+keys over 24 periods took 2.3 seconds and 70 MB. With those keys in 200 segments, they took 3.1
+seconds and 72 MB, and the comparison took 4 ms. An answer for a choice takes time in proportion to
+the number of names in it. A name that has ever had a key stays in memory.
 
-**Load a long log oldest first, or in one call of `record_all`.** Moving a key to an earlier cohort
-takes time in proportion to its active periods, and each older batch moves it again. A year of days
-for 10,000 keys took under a second in either of those ways, and 22 seconds as a batch for each day,
-newest first.
+**Load a long log oldest first, or in one batch.** Moving a key to an earlier cohort or another
+segment takes time in proportion to its active periods, and each older batch moves it again. A year
+of days for 10,000 keys took under a second in either of those ways, and 22 seconds as a batch for
+each day, newest first. A batch takes memory, though: those 14 million events with their names took
+1.3 GB as one.
 
 A batch is also slow if it puts many stretches of 64 periods in front of many that a key already
 has. That only shows once a key spans millions of periods: 100,000 in front of as many took 6
@@ -77,9 +136,10 @@ seconds.
 
 A table lives in memory: to restore one, record its events again.
 
-A row is as long as you let it be. If dates come from outside, give `rows` and `report.retention` a
-`max_age` that you could show, since one event far in the future lengthens every row that far, and a
-huge one runs out of memory, which stops your program. The same goes for the range that you give `report.breakdown`.
+A row is as long as you let it be. If dates come from outside, give `rows`, `report.retention` and
+`report.comparison` a `max_age` that you could show, since one event far in the future lengthens
+every row that far, and a huge one runs out of memory, which stops your program. The same goes for
+the range that you give `report.breakdown`.
 
 `stet add` checks the proof that the package never panics, and your first `stet prove` or
 `stet release` proves its arithmetic again for each type of key that you use. On four cores with an
@@ -87,12 +147,16 @@ empty cache, each took up to 50 seconds with one type. The second may save a few
 proofs/found/.
 
 ## What's proved
-- Every event is kept, alone or in a batch, none is made up, and a repeat changes nothing. A key's
-  first event adds one to `key_count()`, and its others don't.
-- A key's cohort is its earliest period, and its status is as the table above says, in whatever
-  order its events arrived. An event moves no other key, and a batch moves no key more than once.
+- Every event is kept, alone or in a batch, and none is made up. A repeat changes nothing, unless its
+  name changes the key's segment. A key's first event adds one to `key_count()`, and its others don't.
+- A key's cohort is its earliest period, its segment follows the rules above, and its status is as
+  the table above says, in whatever order its events arrived and however they were batched. An event
+  moves no other key, and a batch moves no key more than once.
 - `key_count()`, and every count in a breakdown, a row or an average, equals a fresh count of the
-  keys. A cohort starts whole, and never retains more keys than it has.
+  keys, or of the chosen segments' keys. So names change no figure for the whole table, and the rules
+  below hold for any choice. A cohort starts whole, and never retains more keys than it has.
+- `segments()` lists just the segments that have keys, in order, each with a fresh count. However
+  you split them into two choices, those choices' counts add up to the whole table's.
 - New, continuing and returning keys add up to the active keys. Gains less losses are the change in
   active keys since the period before.
 - An average covers exactly the keys whose cohort has finished that age. An event in an unfinished
@@ -115,9 +179,11 @@ proofs/found/.
 **Only tested**
 - The text of the reports: which lines and columns they have, which figure goes where, and how it's
   written. They're compared with examples, and with a plain list of events. So are the table's
-  answers, with Text, Int, tuple and record keys.
-- That one long batch of consecutive periods is quick in any order, that no count visits the keys,
-  and that a bitmap stays short. The times and the memory above were measured by hand.
+  answers, with Text, Int, tuple and record keys, and with segments for Int keys.
+- That the order of names, which is proved by Stet's `<` on text, is the order of code points.
+- That one long batch of consecutive periods is quick in any order, as is one with many names for a
+  key, that no count visits the keys, and that a bitmap stays short. A script runs a million keys in
+  200 segments, but the times and the memory above were measured by hand.
 - That a new project can add the package with no warning of panics, finds no guard in it that would
-  stop a release, and can run the example above. slow/user-release.sh, which is run by hand, makes
+  stop a release, and can run the examples above. slow/user-release.sh, which is run by hand, makes
   a release with its own type of key.

@@ -32,7 +32,7 @@ pub const unnamed: Str = segments.unnamed
 pub data NamedEvent<K> { key: K, period: Period, segment: Text = unnamed }
 
 // The keys that an answer counts: `:all`, or those of some segments, as in
-// `Choice.of(["ads", unnamed])`.
+// `Choice.of(["ads", unnamed])`. Finished periods and the latest are always the whole table's.
 pub type Choice = segments.Choice
 
 // A segment that has keys, and how many.
@@ -106,7 +106,7 @@ pub fn Table.new() -> Table<K> {
 
 // Records that a key was active in a period. If that's before its cohort, or changes its segment,
 // the key moves, which takes time in proportion to its active periods. So give a log that runs
-// newest first to `record_all`, in one call.
+// newest first to `record_all` or `record_all_named`, in one call.
 pub fn Table.record(edit self, key: K, period: Period, segment: Str = unnamed) {
   // The event is kept, and no other is lost or made up.
   claim every other: K {
@@ -350,8 +350,7 @@ pub fn Table.latest_period(self) -> Period? {
   periods.max()
 }
 
-// Returns the number of different keys that have been recorded. Here and below, an answer counts
-// only the keys that are chosen, but the finished periods and the latest are the whole table's.
+// Returns the number of different keys that have been recorded, in the segments that are chosen.
 pub fn Table.key_count(self, choice: Choice = :all) -> Int {
   claim result == @histories.values()
     .count(known => choice.has(known.segment) and known.was_active(known.cohort))

@@ -25,9 +25,17 @@ for module in cohorts report; do
   fi
 done
 
-# README.md's example prints what README.md shows.
-readme_block() { sed -n "/^\`\`\`$1\$/,/^\`\`\`\$/p" "$package/README.md" | sed '1d;$d'; }
-readme_block stet > src/main.stet
-readme_block text > "$work/expected"
-stet run > "$work/printed"
-diff "$work/expected" "$work/printed"
+# Each of README.md's examples prints what README.md shows.
+readme_block() {
+  awk -v fence="\`\`\`$1" -v wanted="$2" '
+    $0 == "```" { inside = 0 }
+    inside { print }
+    $0 == fence && ++seen == wanted { inside = 1 }
+  ' "$package/README.md"
+}
+for example in $(seq "$(grep -c '^```stet$' "$package/README.md")"); do
+  readme_block stet "$example" > src/main.stet
+  readme_block text "$example" > "$work/expected"
+  stet run > "$work/printed"
+  diff "$work/expected" "$work/printed"
+done
