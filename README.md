@@ -143,7 +143,7 @@ the range that you give `report.breakdown`.
 
 `stet add` checks the proof that the package never panics, and your first `stet prove` or
 `stet release` proves its arithmetic again for each type of key that you use. On four cores with an
-empty cache, each took up to 50 seconds with one type. The second may save a few files in your
+empty cache, each took up to a minute with one type. The second may save a few files in your
 proofs/found/.
 
 ## What's proved
