@@ -1,7 +1,11 @@
 # Notes
 
 ## Open questions about the spec
-None.
+- For a choice of segments, are a recent average's latest N cohorts the whole table's, or the
+  choice's own? The ticket's cases fit both. They're the whole table's, since otherwise the segments'
+  averages wouldn't add up to the table's (rule 9), and a comparison's lines would cover different
+  periods. So a segment with no new keys in some of them pools fewer than N of its own rows, and one
+  with none in any has no recent average.
 
 ## Rules that must always hold
 1. A key counts once in a period, however often it was active there, and no event is lost.
@@ -17,6 +21,8 @@ None.
    table's. Naming segments changes no figure for the whole table.
 10. The same events give the same segments and figures, in any order and however they're batched.
 11. Every rule that holds for the whole table holds for any choice of segments.
+12. A recent average is exactly the retained keys of the cohorts that it pools, out of their sizes.
+13. When N is at least the table's number of cohorts, every average is exactly the one without N.
 
 ## Other rules
 These eight were open questions, and the owner has settled them.
@@ -53,3 +59,12 @@ On segments:
   retention report has as many ages as its own earliest cohort's row.
 - The comparison has the ages of the whole table's retention report. Its "(none)" and "all" are only
   labels, so a segment with one of those names has its own line, in its place by code point.
+- The owner accepts what segments cost a program that names none: 12% in recording time, and 8 bytes
+  a key.
+
+On recent averages:
+- Given N, an average pools the latest N cohorts that have finished its age, or all that have if
+  they're fewer. A period in which no key is new isn't a cohort. With no keys to pool, as when N is
+  0, there's no average. A negative N is invalid, as a negative age is.
+- N changes only the averages in a report, and the retention report's label "average" to "last N",
+  even if there are fewer cohorts. A report with no rows still has no such line.
