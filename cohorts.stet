@@ -19,6 +19,9 @@ pub type Period = history.Period
 // The number of periods since a cohort's own, which is age 0. It's any Int that isn't negative.
 pub type Age = history.Age
 
+// How many of the latest cohorts an average pools. It's any Int that isn't negative.
+pub type CohortCount = Int where it >= 0
+
 // What a key is in one period: `:new`, `:continuing`, `:returning` or `:lapsed`.
 pub type Status = history.Status
 
@@ -521,9 +524,15 @@ pub fn Table.rows(self, max_age: Age, choice: Choice = :all) -> List<Row> {
   })
 }
 
-// Pools the cohorts that have finished this age, so that each key weighs the same. Returns none if
-// no cohort has.
-pub fn Table.average_retention(self, age: Age, choice: Choice = :all) -> Retention? {
+// Pools the cohorts that have finished this age, or only the `latest` so many of them, so that each
+// key weighs the same. Those are the whole table's latest, whatever is chosen, so that segments'
+// averages add up to the table's. Returns none if there are no keys to pool.
+pub fn Table.average_retention(
+  self,
+  age: Age,
+  choice: Choice = :all,
+  latest: CohortCount? = none,
+) -> Retention? {
   claim never panics
   claim terminates
   claim (result is none) == (@count_finished_in(age, choice) == 0)
@@ -541,6 +550,7 @@ pub fn Table.average_retention(self, age: Age, choice: Choice = :all) -> Retenti
     prove @totals.whole_table().get(:new(known.cohort)) > 0
   }
 
+  left_out = if latest is some(count) { @last_left_out(age, count) } else { none }
   var retained = 0, size = 0
   for cohort, _ in cohorts {
     invariant size == @histories.values().count(
@@ -557,12 +567,18 @@ pub fn Table.average_retention(self, age: Age, choice: Choice = :all) -> Retenti
 
     prove 0 <= retained <= size <= @histories.size
     if not @has_finished_age(cohort, age) { continue }
+    if left_out is some(last) and cohort <= last { continue }
     add_keys(edit retained, @total(:retained(cohort, age), choice))
     add_keys(edit size, @total(:new(cohort), choice))
   }
 
   if size == 0 { return none }
   retention_of(retained, size, is_finished: true)
+}
+
+// Returns the cohort just before the latest `count` that have finished this age, if there is one.
+fn Table.last_left_out(self, age: Age, count: CohortCount) -> Period? {
+  @cohorts().filter(cohort => @has_finished_age(cohort, age)).reversed().get(count)
 }
 
 // The arithmetic below is only safe because of a table's claims, so keep it out of Table's methods.

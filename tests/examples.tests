@@ -179,6 +179,7 @@ test "answers are quick, however many keys there are" {
     expect activity.key_count() == size and activity.breakdown(2).lapsed == size
     expect activity.rows(0)[0].size == size and activity.retention(1, 0)?.retained == size
     expect activity.average_retention(0)?.size == size
+    expect activity.average_retention(0, latest: 1)?.size == size
   }
 }
 

@@ -1,5 +1,5 @@
 // No valid period or age may stop a caller's program, so these try the ends of both ranges.
-import cohorts { Age, Breakdown, Choice, Period, Table }
+import cohorts { Age, Breakdown, Choice, CohortCount, Period, Table }
 import cohorts/report
 
 const last_period: Period = (1 << 62) - 1
@@ -12,6 +12,8 @@ test "a number from outside is accepted just as far as README.md says" {
   expect Period.of(each(1 << 62, -(1 << 62))) is none
   expect Age.of(each(0, Int.max_value())) is not none
   expect Age.of(-1) is none
+  expect CohortCount.of(each(0, Int.max_value())) is not none
+  expect CohortCount.of(-1) is none
 }
 
 test "a key can be active in any two periods, in either order" {
@@ -59,6 +61,20 @@ fn active_at_both_ends() -> Table<Int> {
   activity.record(2, last_period)
   activity.finish_through(last_period - 1)
   activity
+}
+
+test "the latest cohort can be any distance from the one before" {
+  one = each(edges)
+  other = each(edges)
+  var activity = Table<Int>.new()
+  activity.record(1, one)
+  activity.record(2, other)
+  activity.finish_through(last_period)
+
+  expect activity.average_retention(0, latest: 0) is none
+  expect activity.average_retention(0, latest: 1)?.size == if one == other { 2 } else { 1 }
+  expect activity.average_retention(0, latest: Int.max_value())?.size == 2
+  expect activity.average_retention(Int.max_value(), latest: Int.max_value()) is none
 }
 
 test "the retention report has cohorts at both ends" {

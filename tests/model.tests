@@ -1,6 +1,6 @@
 // Compares the package with a plain list of events, which is searched afresh for every answer.
 import cohorts {
-  Breakdown, Choice, Event, NamedEvent, Period, Retention, Row, Segment, Status, Table,
+  Breakdown, Choice, CohortCount, Event, NamedEvent, Period, Retention, Row, Segment, Status, Table,
 }
 import cohorts/report
 
@@ -29,6 +29,8 @@ type Model {
   named: List<(Int, Int, Int)> = [],
   // The periods in which keys that weren't chosen were active.
   others: List<Int> = [],
+  // Those keys' cohorts.
+  other_cohorts: List<Int> = [],
 }
 
 fn Model.was_active(self, key: Int, period: Int) -> Bool { @events.has((key, period)) }
@@ -58,6 +60,7 @@ fn Model.only(self, chosen: [Text]) -> Model {
     ..self,
     events: @events.filter(event => kept.has(event.0)),
     others: @events.filter(event => not kept.has(event.0)).map(event => event.1),
+    other_cohorts: devices.filter(key => not kept.has(key)).filter_map(key => @cohort_of(key)),
   }
 }
 
@@ -101,9 +104,17 @@ fn Model.rows(self, max_age: Int) -> List<Row> {
   })
 }
 
-fn Model.average_retention(self, age: Int) -> Retention? {
+// Counts the whole table's cohorts that are later than this one and have finished this age.
+fn Model.count_later(self, cohort: Int, age: Int) -> Int {
+  all = devices.filter_map(key => @cohort_of(key)) + @other_cohorts
+  periods.count(later => later > cohort and all.has(later) and @is_finished(later + age))
+}
+
+fn Model.average_retention(self, age: Int, latest: CohortCount? = none) -> Retention? {
   outcomes = devices.filter_map(key => {
-    period = (try @cohort_of(key)) + age
+    cohort = try @cohort_of(key)
+    if latest is some(count) and @count_later(cohort, age) >= count { return none }
+    period = cohort + age
     if @is_finished(period) { some(@was_active(key, period)) } else { none }
   })
 
@@ -201,6 +212,12 @@ fn expect_same_counts<K: Key + Copy + Owned>(activity: Table<K>, model: Model, c
     expect activity.average_retention(age, choice) == model.average_retention(age)
     for cohort in periods {
       expect activity.retention(cohort, age, choice) == model.retention(cohort, age)
+    }
+  }
+
+  for age in [0, 1, 63] {
+    for count in 0..=devices.size {
+      expect activity.average_retention(age, choice, count) == model.average_retention(age, count)
     }
   }
 }

@@ -217,6 +217,7 @@ test "answers are quick, however many keys and segments there are" {
     expect activity.key_count(choice) == size and activity.breakdown(2, choice).lapsed == size
     expect activity.rows(0, choice)[0].size == size
     expect activity.average_retention(0, choice)?.size == size
+    expect activity.average_retention(0, choice, latest: 1)?.size == size
     expect activity.breakdown(1).active == 3 * (at + 1)
   }
 }

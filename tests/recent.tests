@@ -1,0 +1,89 @@
+// Averages of only the latest cohorts.
+import cohorts { Age, Choice, CohortCount, Period, Table }
+
+const log: List<(Text, Text, List<Period>)> = [
+  ("ann", "ads", [1, 2, 3]),
+  ("bob", "web", [1, 3]),
+  ("cy", "ads", [2, 3, 4]),
+  ("dee", "web", [2]),
+  ("eve", "web", [2, 3]),
+  ("fay", "ads", [4, 5, 6]),
+  ("gus", "web", [4, 5]),
+  ("hal", "ads", [5, 6]),
+  ("ivy", "web", [5]),
+]
+
+// Its cohorts are 1, 2, 4 and 5.
+fn customers() -> Table<Text> {
+  var activity = Table<Text>.new()
+  for (key, segment, periods) in log {
+    for period in periods { activity.record(key, period, segment) }
+  }
+
+  activity.finish_through(5)
+  activity
+}
+
+fn pooled(activity: Table<Text>, age: Age, latest: CohortCount, choice: Choice = :all) -> Text {
+  average = activity.average_retention(age, choice, latest) else return "none"
+  "{average.retained} of {average.size}"
+}
+
+test "an average pools the latest cohorts that have finished its age" {
+  activity = customers()
+  expect pooled(activity, age: 1, latest: 0) == "none"
+  expect pooled(activity, age: 1, latest: 1) == "2 of 2"
+  expect pooled(activity, age: 1, latest: 2) == "4 of 5"
+
+  enough = each(3, Int.max_value())
+  expect pooled(activity, age: 1, latest: enough) == "5 of 7"
+  expect activity.average_retention(1, latest: enough) == activity.average_retention(1)
+}
+
+test "each age has its own latest cohorts" {
+  activity = customers()
+  expect pooled(activity, age: 0, latest: 1) == "2 of 2"
+  expect pooled(activity, age: 2, latest: 1) == "1 of 3"
+  expect pooled(activity, age: 4, latest: 1) == "0 of 2"
+  expect pooled(activity, age: 5, latest: 1) == "none"
+}
+
+test "finishing a period brings in a later cohort" {
+  var activity = customers()
+  activity.finish_through(6)
+  expect pooled(activity, age: 1, latest: 2) == "3 of 4"
+  expect pooled(activity, age: 2, latest: 1) == "1 of 2"
+}
+
+test "a cohort that a late event makes is counted" {
+  var activity = customers()
+  activity.record("hal", 3)
+  expect pooled(activity, age: 1, latest: 2) == "2 of 3"
+}
+
+test "a cohort that late events empty isn't counted" {
+  var activity = customers()
+  activity.record("fay", 1)
+  activity.record("gus", 1)
+  expect pooled(activity, age: 1, latest: 1) == "2 of 3"
+  expect pooled(activity, age: 1, latest: 2) == "3 of 7"
+}
+
+test "a recent average counts only the segments that were chosen" {
+  activity = customers()
+  expect pooled(activity, age: 1, latest: 2, choice: Choice.of(["ads"])) == "2 of 2"
+  expect pooled(activity, age: 1, latest: 2, choice: Choice.of(["web"])) == "2 of 3"
+  expect pooled(activity, age: 1, latest: 2, choice: Choice.of(["ads", "web"])) == "4 of 5"
+  expect pooled(activity, age: 1, latest: 2, choice: Choice.of([])) == "none"
+}
+
+// If web reached back to its own cohort 2 it would have 2 of 3, which is more than ads leaves over.
+test "the latest cohorts are the whole table's, so the segments' averages add up" {
+  var activity = customers()
+  activity.record("jo", 3, "ads")
+  activity.record("kit", 1, "shop")
+  expect pooled(activity, age: 1, latest: 2, choice: Choice.of(["ads"])) == "1 of 2"
+  expect pooled(activity, age: 1, latest: 2, choice: Choice.of(["web"])) == "1 of 1"
+  expect pooled(activity, age: 1, latest: 2, choice: Choice.of(["shop"])) == "none"
+  expect pooled(activity, age: 1, latest: 2) == "2 of 3"
+}
