@@ -6,15 +6,17 @@ must not panic
 
 import unicode { Align }
 
-import ./cohorts { Age, Choice, Period, Retention, Row, Segment, Table, unnamed }
+import ./cohorts { Age, Choice, CohortCount, Period, Retention, Row, Segment, Table, unnamed }
 
 // Returns a line for each cohort, with a column for each age up to `max_age`, and then the
-// averages. A * marks a period that isn't finished, and a - an age that no cohort has finished.
+// averages. A * marks a period that isn't finished, and a - an age that has no average. With
+// `latest`, each average pools only that many cohorts, and their line is labelled as in "last 3".
 pub fn retention<K: Key + Copy + Owned>(
   activity: Table<K>,
   max_age: Age,
   name_of: fn(Period) -> Text,
   choice: Choice = :all,
+  latest: CohortCount? = none,
 ) -> Text {
   rows = activity.rows(max_age, choice)
   age_count = count_ages(rows)
@@ -24,25 +26,31 @@ pub fn retention<K: Key + Copy + Owned>(
   }
 
   if not rows.is_empty() {
-    lines.push(averages("average", "", activity, age_count, choice))
+    label: Text = if latest is some(count) { "last {count}" } else { "average" }
+    lines.push(averages(label, "", activity, age_count, choice, latest))
   }
 
   aligned(lines)
 }
 
 // Returns a line of averages for each segment, and then "all" for the whole table, at the ages that
-// `retention` has. The unnamed are shown as "(none)".
-pub fn comparison<K: Key + Copy + Owned>(activity: Table<K>, max_age: Age) -> Text {
+// `retention` has. The unnamed are shown as "(none)". With `latest`, each average pools only that
+// many cohorts, which are the same on every line.
+pub fn comparison<K: Key + Copy + Owned>(
+  activity: Table<K>,
+  max_age: Age,
+  latest: CohortCount? = none,
+) -> Text {
   age_count = count_ages(activity.rows(max_age))
   var lines: List<List<Text>> = [heading("segment", "keys", age_count)]
   for Segment { name, key_count } in activity.segments() {
     label = if name == unnamed { "(none)" } else { name[..] }
-    lines.push(averages(label, "{key_count}", activity, age_count, Choice.of([name])))
+    lines.push(averages(label, "{key_count}", activity, age_count, Choice.of([name]), latest))
   }
 
   key_count = activity.key_count()
   if key_count > 0 {
-    lines.push(averages("all", "{key_count}", activity, age_count, :all))
+    lines.push(averages("all", "{key_count}", activity, age_count, :all, latest))
   }
 
   aligned(lines)
@@ -92,10 +100,11 @@ fn averages<K: Key + Copy + Owned>(
   activity: Table<K>,
   age_count: Size,
   choice: Choice,
+  latest: CohortCount?,
 ) -> List<Text> {
   var line: List<Text> = [label, size]
   for age in 0..age_count {
-    line.push(activity.average_retention(age, choice).map(percent) else "-")
+    line.push(activity.average_retention(age, choice, latest).map(percent) else "-")
   }
 
   line

@@ -123,13 +123,14 @@ fn Model.average_retention(self, age: Int, latest: CohortCount? = none) -> Reten
 }
 
 // The reports are compared word by word. report.tests has their spacing.
-fn Model.retention_report(self, max_age: Int) -> List<Text> {
+fn Model.retention_report(self, max_age: Int, latest: CohortCount? = none) -> List<Text> {
   rows = @rows(max_age)
   var heading = "cohort size", averages = "average"
+  if latest is some(count) { averages = "last {count}" }
   for age in 0..=max_age {
     if not rows.any(row => age < row.by_age.size) { break }
     heading.add(" age {age}")
-    averages.add(" {@average_retention(age).map(percent) else "-"}")
+    averages.add(" {@average_retention(age, latest).map(percent) else "-"}")
   }
 
   if rows.is_empty() { return [heading] }
@@ -137,7 +138,7 @@ fn Model.retention_report(self, max_age: Int) -> List<Text> {
   [heading] + lines + [averages]
 }
 
-fn Model.comparison(self, max_age: Int) -> List<Text> {
+fn Model.comparison(self, max_age: Int, latest: CohortCount? = none) -> List<Text> {
   ages = List.filled_by(@rows(max_age).map(row => row.by_age.size).max() else 0, age => age)
   var parts = @segments().map(segment => {
     label: Text = if segment.name == "" { "(none)" } else { segment.name }
@@ -148,7 +149,7 @@ fn Model.comparison(self, max_age: Int) -> List<Text> {
 
   heading: Text = "segment keys" + ages.map(age => " age {age}").join("")
   [heading] + parts.map(((label, part)) => {
-    averages = ages.map(age => part.average_retention(age).map(percent) else "-")
+    averages = ages.map(age => part.average_retention(age, latest).map(percent) else "-")
     "{label} {devices.count(key => part.cohort_of(key) is not none)} {averages.join(" ")}"
   })
 }
@@ -176,6 +177,11 @@ fn expect_same_reports<K: Key + Copy + Owned>(activity: Table<K>, model: Model, 
   for max_age in [0, 1, 3, 64] {
     expect single_spaced(report.retention(activity, max_age, name_of, choice))
       == model.retention_report(max_age)
+  }
+
+  for count in 0..=devices.size {
+    expect single_spaced(report.retention(activity, 3, name_of, choice, count))
+      == model.retention_report(3, count)
   }
 
   expect single_spaced(report.breakdown(activity, -3, 3, name_of, choice))[1..]
@@ -324,5 +330,9 @@ test "so it does with segments, for any choice of them" (
   expect_same_reports(activity, model.only(chosen), Choice.of(chosen))
   for max_age in [0, 3] {
     expect single_spaced(report.comparison(activity, max_age)) == model.comparison(max_age)
+  }
+
+  for count in 0..=devices.size {
+    expect single_spaced(report.comparison(activity, 3, count)) == model.comparison(3, count)
   }
 }

@@ -1,5 +1,6 @@
 // Averages of only the latest cohorts.
 import cohorts { Age, Choice, CohortCount, Period, Table }
+import cohorts/report
 
 const log: List<(Text, Text, List<Period>)> = [
   ("ann", "ads", [1, 2, 3]),
@@ -86,4 +87,42 @@ test "the latest cohorts are the whole table's, so the segments' averages add up
   expect pooled(activity, age: 1, latest: 2, choice: Choice.of(["web"])) == "1 of 1"
   expect pooled(activity, age: 1, latest: 2, choice: Choice.of(["shop"])) == "none"
   expect pooled(activity, age: 1, latest: 2) == "2 of 3"
+}
+
+fn number_of(period: Period) -> Text { "{period}" }
+
+test "the retention report ends with the recent averages" {
+  expect report.retention(customers(), 2, number_of, latest: 2).lines() == [
+    "cohort  size   age 0   age 1   age 2",
+    "1          2  100.0%   50.0%  100.0%",
+    "2          3  100.0%   66.7%   33.3%",
+    "4          2  100.0%  100.0%  *50.0%",
+    "5          2  100.0%  *50.0%",
+    "last 2        100.0%   80.0%   60.0%",
+  ]
+}
+
+fn last_line(latest: CohortCount) -> Text {
+  report.retention(customers(), 2, number_of, :all, latest).lines()[5].words().list().join(" ")
+}
+
+test "that line is labelled with the number given, however many cohorts it pools" {
+  expect last_line(0) == "last 0 - - -"
+  expect last_line(9) == "last 9 100.0% 71.4% 60.0%"
+  expect last_line(Int.max_value()) == "last 9223372036854775807 100.0% 71.4% 60.0%"
+}
+
+test "the comparison shows recent averages, beside all of each segment's keys" {
+  expect report.comparison(customers(), 2, latest: 2).lines() == [
+    "segment  keys   age 0   age 1   age 2",
+    "ads         4  100.0%  100.0%  100.0%",
+    "web         5  100.0%   66.7%   33.3%",
+    "all         9  100.0%   80.0%   60.0%",
+  ]
+}
+
+test "with no keys, each report is still just its heading" {
+  expect report.retention(Table<Text>.new(), 2, number_of, latest: 2) == "cohort  size\n"
+  expect report.retention(customers(), 2, number_of, Choice.of([]), latest: 2) == "cohort  size\n"
+  expect report.comparison(Table<Text>.new(), 2, latest: 2) == "segment  keys\n"
 }
