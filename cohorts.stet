@@ -9,6 +9,7 @@ pub module
 
 must not panic
 
+import ./src/bitmap { is_rising }
 import ./src/history { Figure, History }
 import ./src/segments { Segments, comes_before, outranks }
 
@@ -535,11 +536,17 @@ pub fn Table.average_retention(
 ) -> Retention? {
   claim never panics
   claim terminates
-  claim (result is none) == (@count_finished_in(age, choice) == 0)
+  claim (result is none) == (@count_pooled(age, choice, latest) == 0)
   claim if result is some(average) {
     average.is_finished
-      and average.size == @count_finished_in(age, choice)
-      and average.retained == @count_finished_and_retained_in(age, choice)
+      and average.size == @count_pooled(age, choice, latest)
+      and average.retained == @count_pooled_and_retained(age, choice, latest)
+  }
+
+  // With no limit, or one that's at least the number of cohorts, no finished key is left out.
+  claim if not (latest is some(count) and count < @cohorts().size) {
+    (result?.size else 0) == @count_finished_in(age, choice)
+      and (result?.retained else 0) == @count_finished_and_retained_in(age, choice)
   }
 
   cohorts = @totals.whole_table().cohort_sizes.nonzero
@@ -551,17 +558,25 @@ pub fn Table.average_retention(
   }
 
   left_out = if latest is some(count) { @last_left_out(age, count) } else { none }
+  prove every cohort, _ in cohorts {
+    @pools(cohort, age, latest)
+      == (@has_ended(cohort + age) and not (left_out is some(last) and cohort <= last))
+  } by {
+    prove @totals.whole_table().get(:new(cohort)) == @count_with_status(:new, cohort)
+    prove @is_finished_cohort(cohort, age) == @has_ended(cohort + age)
+  }
+
   var retained = 0, size = 0
   for cohort, _ in cohorts {
     invariant size == @histories.values().count(
       known => choice.has(known.segment)
         and not _rest.has(known.cohort)
-        and @has_ended(known.cohort + age)
+        and @pools(known.cohort, age, latest)
     )
     invariant retained == @histories.values().count(
       known => choice.has(known.segment)
         and not _rest.has(known.cohort)
-        and @has_ended(known.cohort + age)
+        and @pools(known.cohort, age, latest)
         and known.was_active(known.cohort + age)
     )
 
@@ -578,7 +593,25 @@ pub fn Table.average_retention(
 
 // Returns the cohort just before the latest `count` that have finished this age, if there is one.
 fn Table.last_left_out(self, age: Age, count: CohortCount) -> Period? {
-  @cohorts().filter(cohort => @has_finished_age(cohort, age)).reversed().get(count)
+  claim if result is not none { count < @cohorts().size }
+  claim every cohort: Period {
+    if @is_finished_cohort(cohort, age) {
+      (result is some(last) and cohort <= last) == (@count_later_cohorts(cohort, age) >= count)
+    }
+  }
+
+  all = @cohorts()
+  prove is_rising(all)
+  finished = all.filter(cohort => @has_finished_age(cohort, age))
+  prove is_rising(finished)
+  prove every period: Period { finished.has(period) == @is_finished_cohort(period, age) }
+  prove every at, cohort in finished {
+    @count_later_cohorts(cohort, age) == finished.size - 1 - at
+  } by {
+    later_periods_follow(finished, at, later => @is_finished_cohort(later, age))
+  }
+
+  finished.reversed().get(count)
 }
 
 // The arithmetic below is only safe because of a table's claims, so keep it out of Table's methods.
@@ -652,6 +685,24 @@ pub spec fn Table.count_finished_and_retained_in(self, age: Int, choice: Choice)
   )
 }
 
+pub spec fn Table.count_pooled(self, age: Int, choice: Choice, latest: CohortCount?) -> Int {
+  @histories.values()
+    .count(known => choice.has(known.segment) and @pools(known.cohort, age, latest))
+}
+
+pub spec fn Table.count_pooled_and_retained(
+  self,
+  age: Int,
+  choice: Choice,
+  latest: CohortCount?,
+) -> Int {
+  @histories.values().count(
+    known => choice.has(known.segment)
+      and @pools(known.cohort, age, latest)
+      and known.was_active(known.cohort + age)
+  )
+}
+
 // The same counts for the whole table.
 
 pub spec fn Table.count_active(self, period: Int) -> Int { @count_active_in(period, :all) }
@@ -668,6 +719,22 @@ pub spec fn Table.count_finished(self, age: Int) -> Int { @count_finished_in(age
 
 pub spec fn Table.count_finished_and_retained(self, age: Int) -> Int {
   @count_finished_and_retained_in(age, :all)
+}
+
+// An average pools a cohort that has finished its age, unless `latest` later ones have too.
+pub spec fn Table.pools(self, cohort: Int, age: Int, latest: CohortCount?) -> Bool {
+  @has_ended(cohort + age)
+    and not (latest is some(count) and @count_later_cohorts(cohort, age) >= count)
+}
+
+// The whole table's cohorts that are later than this one, and have finished this age.
+pub spec fn Table.count_later_cohorts(self, cohort: Int, age: Int) -> Int {
+  opaque
+  range_list(cohort + 1, 1 << 62).count(later => @is_finished_cohort(later, age))
+}
+
+pub spec fn Table.is_finished_cohort(self, period: Int, age: Int) -> Bool {
+  @count_with_status(:new, period) > 0 and @has_ended(period + age)
 }
 
 // A key's cohort is before this period, or is this period and its segment isn't after this name.
@@ -717,5 +784,20 @@ internal proof fn counts_add_up<K: Key + Copy + Owned>(
 
   prove every known in activity.histories.values() {
     Int(one.has(known.segment)) + Int(other.has(known.segment)) == Int(both.has(known.segment))
+  }
+}
+
+// In a rising list, the periods that are later than one are just those that follow it.
+proof fn later_periods_follow(periods: [Period], at: Int, is_listed: fn(Int) -> Bool) {
+  require is_rising(periods) and 0 <= at < periods.size
+  require every period: Period { is_listed(period) == periods.has(period) }
+  decreases periods.size - at
+  claim range_list(periods[at] + 1, 1 << 62).count(is_listed) == periods.size - 1 - at
+
+  if periods.get(at + 1) is some(next) {
+    later_periods_follow(periods, at + 1, is_listed)
+    range_list_join(periods[at] + 1, next + 1, 1 << 62)
+    prove range_list(periods[at] + 1, next).count(is_listed) == 0
+    prove range_list(periods[at] + 1, next + 1).count(is_listed) == 1
   }
 }
