@@ -156,6 +156,8 @@ pub fn Table.record(edit self, key: K, period: Period, segment: Str = unnamed) {
     }
   }
 
+  claim if not @has_ended(period) { @keeps_finished_periods(old self) }
+
   if edit @histories.get(key) is some(known) {
     @totals.add_event(edit known, period, segment)
   } else {
@@ -549,6 +551,9 @@ pub fn Table.average_retention(
       and (result?.retained else 0) == @count_finished_and_retained_in(age, choice)
   }
 
+  // A limit of 0 pools nothing.
+  claim if latest == 0 { result is none }
+
   cohorts = @totals.whole_table().cohort_sizes.nonzero
 
   // Every key's cohort is among those that the loop visits.
@@ -730,11 +735,30 @@ pub spec fn Table.pools(self, cohort: Int, age: Int, latest: CohortCount?) -> Bo
 // The whole table's cohorts that are later than this one, and have finished this age.
 pub spec fn Table.count_later_cohorts(self, cohort: Int, age: Int) -> Int {
   opaque
+
+  claim result >= 0
+
   range_list(cohort + 1, 1 << 62).count(later => @is_finished_cohort(later, age))
 }
 
 pub spec fn Table.is_finished_cohort(self, period: Int, age: Int) -> Bool {
   @count_with_status(:new, period) > 0 and @has_ended(period + age)
+}
+
+// Whatever was recorded since `earlier`, each finished cohort has the same keys, with the same
+// segments and the same activity in finished periods.
+pub spec fn Table.keeps_finished_periods(self, earlier: Table<K>) -> Bool {
+  @last_finished == earlier.last_finished
+    and earlier.histories.size <= @histories.size
+    and every at, known in @histories.values() {
+      if earlier.histories.values().get(at) is some(was) and @has_ended(was.cohort) {
+        known.cohort == was.cohort and known.segment == was.segment and every period: Int {
+          if @has_ended(period) { known.was_active(period) == was.was_active(period) }
+        }
+      } else {
+        not @has_ended(known.cohort)
+      }
+    }
 }
 
 // A key's cohort is before this period, or is this period and its segment isn't after this name.
@@ -757,6 +781,7 @@ internal proof fn counts_add_up<K: Key + Copy + Owned>(
   both: Choice,
   period: Period,
   age: Age,
+  latest: CohortCount?,
 ) {
   require every name: Text {
     if activity.count_in_segment(name) > 0 {
@@ -776,11 +801,11 @@ internal proof fn counts_add_up<K: Key + Copy + Owned>(
   claim activity.count_retained_in(period, age, one)
       + activity.count_retained_in(period, age, other)
     == activity.count_retained_in(period, age, both)
-  claim activity.count_finished_in(age, one) + activity.count_finished_in(age, other)
-    == activity.count_finished_in(age, both)
-  claim activity.count_finished_and_retained_in(age, one)
-      + activity.count_finished_and_retained_in(age, other)
-    == activity.count_finished_and_retained_in(age, both)
+  claim activity.count_pooled(age, one, latest) + activity.count_pooled(age, other, latest)
+    == activity.count_pooled(age, both, latest)
+  claim activity.count_pooled_and_retained(age, one, latest)
+      + activity.count_pooled_and_retained(age, other, latest)
+    == activity.count_pooled_and_retained(age, both, latest)
 
   prove every known in activity.histories.values() {
     Int(one.has(known.segment)) + Int(other.has(known.segment)) == Int(both.has(known.segment))
@@ -799,5 +824,71 @@ proof fn later_periods_follow(periods: [Period], at: Int, is_listed: fn(Int) -> 
     range_list_join(periods[at] + 1, next + 1, 1 << 62)
     prove range_list(periods[at] + 1, next).count(is_listed) == 0
     prove range_list(periods[at] + 1, next + 1).count(is_listed) == 1
+  }
+}
+
+// The part of proved.stet's `unfinished_event_keeps_averages` that has to look at the keys.
+internal proof fn pooled_counts_agree<K: Key + Copy + Owned>(
+  activity: Table<K>,
+  earlier: Table<K>,
+  age: Age,
+  choice: Choice,
+  latest: CohortCount?,
+) {
+  require activity.keeps_finished_periods(earlier)
+  claim activity.count_pooled(age, choice, latest) == earlier.count_pooled(age, choice, latest)
+  claim activity.count_pooled_and_retained(age, choice, latest)
+    == earlier.count_pooled_and_retained(age, choice, latest)
+
+  spec now = activity.histories.values()
+  spec before = earlier.histories.values()
+  prove every period: Int {
+    activity.is_finished_cohort(period, age) == earlier.is_finished_cohort(period, age)
+  } by {
+    if earlier.has_ended(period) {
+      counts_agree(
+        now,
+        before,
+        known => known.has_status(:new, period),
+        known => known.has_status(:new, period),
+      )
+    }
+  }
+
+  prove every cohort: Period {
+    activity.count_later_cohorts(cohort, age) == earlier.count_later_cohorts(cohort, age)
+  }
+
+  counts_agree(
+    now,
+    before,
+    known => choice.has(known.segment) and activity.pools(known.cohort, age, latest),
+    known => choice.has(known.segment) and earlier.pools(known.cohort, age, latest),
+  )
+  counts_agree(
+    now,
+    before,
+    known => choice.has(known.segment)
+      and activity.pools(known.cohort, age, latest)
+      and known.was_active(known.cohort + age),
+    known => choice.has(known.segment)
+      and earlier.pools(known.cohort, age, latest)
+      and known.was_active(known.cohort + age),
+  )
+}
+
+proof fn counts_agree(
+  now: [History],
+  before: [History],
+  counts: fn(History) -> Bool,
+  counted: fn(History) -> Bool,
+) {
+  require before.size <= now.size
+  require every at, known in now { counts(known) == (at < before.size and counted(before[at])) }
+  decreases now.size
+  claim now.count(counts) == before.count(counted)
+
+  if now.size > 0 {
+    counts_agree(now[..now.size - 1], before[..min(before.size, now.size - 1)], counts, counted)
   }
 }

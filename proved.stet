@@ -4,7 +4,9 @@
 // It imports every public module. One that it left out would be proved as a program of its own, and
 // `stet prove` would list the steps that this program never reaches as "Not proved".
 
-import ./cohorts { Age, Breakdown, Choice, Event, NamedEvent, Period, Retention, Table }
+import ./cohorts {
+  Age, Breakdown, Choice, CohortCount, Event, NamedEvent, Period, Retention, Table,
+}
 import ./report
 
 // Generic code is only proved for the types that it's called with, so each kind of key that
@@ -30,7 +32,7 @@ pub data Device { fleet: Text, serial: Int }
 // Each function is then proved for all arguments, and not just for these. Add any new one here.
 fn call_everything<K: Key + Copy + Owned>(key: K, other: K, period: Period, age: Age) {
   var activity = Table<K>.new()
-  _ = unfinished_event_keeps_averages(edit activity, key, period, age, :all)
+  _ = unfinished_event_keeps_averages(edit activity, key, period, "", age, :all, none)
   event_moves_only_its_key(edit activity, key, period, other)
   batch_leaves_no_cohort_late(edit activity, [Event { key, period }])
 
@@ -40,7 +42,7 @@ fn call_everything<K: Key + Copy + Owned>(key: K, other: K, period: Period, age:
   proof status_follows_from_events(activity, key, period)
 
   // The same goes for this one.
-  proof choices_add_up(activity, :all, :all, :all, period, age)
+  proof choices_add_up(activity, :all, :all, :all, period, age, none)
 
   activity.record(key, period)
   activity.record_all([Event { key: other, period }])
@@ -71,15 +73,19 @@ pub fn unfinished_event_keeps_averages<K: Key + Copy + Owned>(
   edit activity: Table<K>,
   key: K,
   period: Period,
+  segment: Str,
   age: Age,
   choice: Choice,
+  latest: CohortCount?,
 ) -> Bool {
   require not activity.is_finished(period)
   claim result
 
-  before = activity.average_retention(age, choice)
-  activity.record(key, period)
-  activity.average_retention(age, choice) == before
+  before = activity.average_retention(age, choice, latest)
+  spec earlier = activity
+  activity.record(key, period, segment)
+  proof cohorts.pooled_counts_agree(activity, earlier, age, choice, latest)
+  activity.average_retention(age, choice, latest) == before
 }
 
 // An event can only move its own key, and only to an earlier cohort.
@@ -134,6 +140,7 @@ pub proof fn choices_add_up<K: Key + Copy + Owned>(
   both: Choice,
   period: Period,
   age: Age,
+  latest: CohortCount?,
 ) {
   spec is_shared_out = every segment in activity.segments() {
     Int(one.has(segment.name)) + Int(other.has(segment.name)) == Int(both.has(segment.name))
@@ -161,9 +168,9 @@ pub proof fn choices_add_up<K: Key + Copy + Owned>(
 
   claim if is_shared_out {
     retentions_add_up(
-      activity.average_retention(age, one),
-      activity.average_retention(age, other),
-      activity.average_retention(age, both),
+      activity.average_retention(age, one, latest),
+      activity.average_retention(age, other, latest),
+      activity.average_retention(age, both, latest),
     )
   }
 
@@ -175,12 +182,12 @@ pub proof fn choices_add_up<K: Key + Copy + Owned>(
 
   prove every choice: Choice {
     0
-      <= activity.count_finished_and_retained_in(age, choice)
-      <= activity.count_finished_in(age, choice)
+      <= activity.count_pooled_and_retained(age, choice, latest)
+      <= activity.count_pooled(age, choice, latest)
   }
 
   if is_shared_out {
-    cohorts.counts_add_up(activity, one, other, both, period, age)
+    cohorts.counts_add_up(activity, one, other, both, period, age, latest)
   }
 }
 
