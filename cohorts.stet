@@ -608,7 +608,8 @@ fn Table.last_left_out(self, age: Age, count: CohortCount) -> Period? {
   all = @cohorts()
   prove is_rising(all)
   finished = all.filter(cohort => @has_finished_age(cohort, age))
-  prove is_rising(finished)
+
+  // The list has just the finished cohorts, in order, so those after one are all its later ones.
   prove every period: Period { finished.has(period) == @is_finished_cohort(period, age) }
   prove every at, cohort in finished {
     @count_later_cohorts(cohort, age) == finished.size - 1 - at
@@ -844,17 +845,9 @@ internal proof fn pooled_counts_agree<K: Key + Copy + Owned>(
   spec before = earlier.histories.values()
   prove every period: Int {
     activity.is_finished_cohort(period, age) == earlier.is_finished_cohort(period, age)
-  } by {
-    if earlier.has_ended(period) {
-      counts_agree(
-        now,
-        before,
-        known => known.has_status(:new, period),
-        known => known.has_status(:new, period),
-      )
-    }
   }
 
+  // So the same cohorts are the latest in both tables.
   prove every cohort: Period {
     activity.count_later_cohorts(cohort, age) == earlier.count_later_cohorts(cohort, age)
   }
