@@ -44,6 +44,10 @@ fn main() {
   Console.print(report.comparison(activity, 1))
   Console.print(report.retention(activity, 1, period => "{period}", Choice.of([unnamed])))
   Console.print("segment: {activity.segment_of(paid) else "?"} of {activity.segments().size}")
+
+  Console.print(report.retention(activity, 1, period => "{period}", latest: 1))
+  Console.print(report.comparison(activity, 1, latest: 1))
+  Console.print("recent: {activity.average_retention(0, latest: 1)?.size else 0}")
 }
 END
 stet fmt
@@ -73,4 +77,15 @@ cohort   size   age 0
 average        100.0%
 
 segment: ads of 2
+cohort  size   age 0   age 1
+1          1  100.0%  100.0%
+2          1  100.0%
+last 1        100.0%  100.0%
+
+segment  keys   age 0   age 1
+ads         1       -  100.0%
+(none)      1  100.0%       -
+all         2  100.0%  100.0%
+
+recent: 1
 END

@@ -31,6 +31,15 @@ fn main() {
   for at in [0, 1, 2, 3, 200, 201] { Console.print(lines[at]) }
   Console.print("{lines.size} lines, and {activity.key_count(Choice.of(names))} named keys")
   Console.print(report.breakdown(activity, 2, 3, period => "{period}", Choice.of(names[..2])))
+
+  // A later cohort has finished ages 0 to 2, and only its keys in every fourth segment came back.
+  for key in 1_000_000..1_001_000 {
+    activity.record(key, 20, names[key % 200])
+    if key % 4 == 0 { activity.record(key, 21) }
+  }
+
+  recent = report.comparison(activity, 3, latest: 1).lines()
+  for at in [0, 1, 3, 202] { Console.print(recent[at]) }
 }
 END
 stet fmt "$work/main.stet" > /dev/null
@@ -48,4 +57,8 @@ period  active  new  continuing  returning  lapsed    net
 2        10000    0        5000       5000       0   5000
 3         5000    0        5000          0    5000  -5000
 
+segment       keys   age 0   age 1  age 2   age 3
+model 000     5005  100.0%  100.0%   0.0%  100.0%
+model 002     5005  100.0%    0.0%   0.0%    0.0%
+all        1001000  100.0%   25.0%   0.0%   50.0%
 END
