@@ -15,7 +15,7 @@
    behind, and no cohort retains more keys than it has.
 5. An unfinished period has no effect on a retention average.
 6. A period's gains less its losses are the change in active keys since the period before.
-7. No key, and no valid period or age, makes the table or a report panic.
+7. No key, and no valid period, age or N, makes the table or a report panic.
 8. A batch moves no key more than once, to another cohort or another segment, however it's ordered.
 9. Every key is in exactly one segment, so each count, added over all segments, is exactly the whole
    table's. Naming segments changes no figure for the whole table.

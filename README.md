@@ -35,8 +35,9 @@ Returning in month 3: 1
 A `*` marks a period that isn't finished. demo/main.stet is a longer example, with calendar months.
 
 **Number your periods consecutively,** as `year * 12 + month - 1` does, and not as 202612, 202701.
-A `Period` is any Int strictly between -2^62 and 2^62. Passing another, or a negative age, panics,
-so check a number from outside with `Period.of(n)` or `Age.of(n)`.
+A `Period` is any Int strictly between -2^62 and 2^62. Passing another, or a negative age or number
+of cohorts, panics, so check a number from outside with `Period.of(n)`, `Age.of(n)` or
+`CohortCount.of(n)`.
 
 | Call | What it does |
 |-|-|
@@ -47,6 +48,7 @@ so check a number from outside with `Period.of(n)` or `Age.of(n)`.
 | `retention(cohort, age)` | Gives the cohort's `size`, how many were `retained` (active at that age), and their `rate()`. It's none for an empty cohort. |
 | `rows(max_age)` | Gives the whole table, as far as `latest_period()` and `max_age`. |
 | `average_retention(age)` | Pools the cohorts that have finished that age, so each key weighs the same. It's none if no cohort has. |
+| `average_retention(age, latest: n)` | Pools only the latest `n` of those cohorts. |
 | `breakdown(period)` | Counts the period's `active` keys and those of each status, and has their `net_change()`. |
 | `cohort_of(key)`, `segment_of(key)`, `status_of(key, period)`, `was_active(key, period)` | Look up one key. |
 | `cohorts()`, `segments()`, `key_count()`, `latest_period()`, `is_finished(period)` | Describe the table. |
@@ -111,18 +113,63 @@ Basic or unnamed, and active in month 2: 2
 `segments()` gives the `name` and `key_count` of each segment that has keys, in code point order with
 the unnamed last.
 
-**To count only some segments,** pass `Choice.of(names)` as the last argument of `key_count`,
+**To count only some segments,** pass `Choice.of(names)` after the other arguments of `key_count`,
 `cohorts`, `retention`, `rows`, `average_retention`, `breakdown`, `report.retention` or
 `report.breakdown`. Their keys are pooled, so each weighs the same. A name counts once however often
 it's given, one with no keys adds nothing, and `Choice.of([])` counts no keys. Finished periods and
 the latest period are always the whole table's.
+
+## Recent averages
+An average over all time hides how you're doing now. Give `latest: n` to `average_retention`,
+`report.retention` or `report.comparison`, after any choice of segments, and each average pools only
+the latest `n` cohorts that have finished its age.
+
+```stet
+import local/cohorts { Table }
+import local/cohorts/report
+
+fn main() {
+  var activity = Table<Text>.new()
+  for key in ["ann", "bob", "cy"] { activity.record(key, 1) }
+  for key in ["dee", "eve"] { activity.record(key, 2) }
+  activity.record("dee", 3)
+  activity.record("fay", 4)
+  for key in ["fay", "gus"] { activity.record(key, 5) }
+  activity.finish_through(5)
+
+  Console.print(report.retention(activity, 1, period => "month {period}", latest: 2))
+  if activity.average_retention(1, latest: 2) is some(recent) {
+    Console.print("Months 2 and 4 kept {recent.retained} of {recent.size}.")
+  }
+}
+```
+```text
+cohort   size   age 0   age 1
+month 1     3  100.0%    0.0%
+month 2     2  100.0%   50.0%
+month 4     1  100.0%  100.0%
+month 5     1  100.0%
+last 2         100.0%   66.7%
+
+Months 2 and 4 kept 2 of 3.
+```
+
+- `n` counts cohorts, not periods. A period in which no key is new, like month 3, isn't a cohort.
+- Each age has its own latest `n`. If fewer have finished that age, it pools those that have. With
+  no keys to pool, as when `n` is 0, there's no average.
+- **The latest cohorts are the whole table's, whatever segments you choose.** So a comparison's lines
+  cover the same cohorts, and their counts add up to the table's. A segment with no new keys in some
+  of them pools fewer than `n` of its own rows, and one with none in any has no recent average.
+- In a report, only the averages and the label "average" change. Sizes and numbers of keys still
+  count every cohort.
 
 ## What it costs
 A key's bitmap is one word for its first 64 periods, and grows only for later stretches of 64 in
 which it was active. No count has to visit the keys. In one run, 14 million events for a million Int
 keys over 24 periods took 2.3 seconds and 70 MB. With those keys in 200 segments, they took 3.1
 seconds and 72 MB, and the comparison took 4 ms. An answer for a choice takes time in proportion to
-the number of names in it. A name that has ever had a key stays in memory.
+the number of names in it. A name that has ever had a key stays in memory. A recent average also
+sorts the table's cohorts, so a comparison of 200 segments over 24 cohorts took 8 ms.
 
 **Load a long log oldest first, or in one batch.** Moving a key to an earlier cohort or another
 segment takes time in proportion to its active periods, and each older batch moves it again. A year
@@ -159,11 +206,14 @@ proofs/found/.
   you split them into two choices, those choices' counts add up to the whole table's.
 - New, continuing and returning keys add up to the active keys. Gains less losses are the change in
   active keys since the period before.
-- An average covers exactly the keys whose cohort has finished that age. An event in an unfinished
-  period changes no average, no event finishes a period, and a finished period never reopens.
+- An average covers exactly the keys whose cohort has finished that age, or with `latest: n`, is one
+  of the whole table's latest `n` that have. An `n` of 0 gives no average, and one that's at least
+  the whole table's number of cohorts gives the same as leaving it out.
+- An event in an unfinished period changes no average, recent or not. No event finishes a period, and
+  a finished period never reopens.
 - `rate()` is from 0 to 1, and is the share that was retained, apart from a float's rounding. The
   reports round a share to the nearest tenth of a percent, with ties to even.
-- No call panics, in the table or the reports, for any key and any valid period or age.
+- No call panics, in the table or the reports, for any key and any valid period, age or `latest`.
 
 **Where the proofs stop**
 - They're checked for four types of key: Text, Int, `(Text, Int)`, and a record of a Text and an
@@ -173,8 +223,8 @@ proofs/found/.
 - To rule out panics in your own calls, write `claim never panics` on the function that makes them.
   A `must not panic` in your file is refused, since Stet doesn't use this package's proofs for it.
 
-**Checked at run time:** that a period or an age that you pass is valid, and that a `Retention` or a
-`Breakdown` that you make yourself meets its `where`. One that doesn't panics.
+**Checked at run time:** that a period, an age or a `latest` that you pass is valid, and that a
+`Retention` or a `Breakdown` that you make yourself meets its `where`. One that doesn't panics.
 
 **Only tested**
 - The text of the reports: which lines and columns they have, which figure goes where, and how it's
