@@ -113,7 +113,7 @@ Basic or unnamed, and active in month 2: 2
 `segments()` gives the `name` and `key_count` of each segment that has keys, in code point order with
 the unnamed last.
 
-**To count only some segments,** pass `Choice.of(names)` after the other arguments of `key_count`,
+**To count only some segments,** pass `Choice.of(names)` after the required arguments of `key_count`,
 `cohorts`, `retention`, `rows`, `average_retention`, `breakdown`, `report.retention` or
 `report.breakdown`. Their keys are pooled, so each weighs the same. A name counts once however often
 it's given, one with no keys adds nothing, and `Choice.of([])` counts no keys. Finished periods and
