@@ -206,9 +206,10 @@ proofs/found/.
   you split them into two choices, those choices' counts add up to the whole table's.
 - New, continuing and returning keys add up to the active keys. Gains less losses are the change in
   active keys since the period before.
-- An average covers exactly the keys whose cohort has finished that age, or with `latest: n`, is one
-  of the whole table's latest `n` that have. An `n` of 0 gives no average, and one that's at least
-  the whole table's number of cohorts gives the same as leaving it out.
+- An average pools exactly the cohorts that have finished its age.
+- With `latest: n`, it pools exactly the latest `n` of those, or all of them if there are fewer.
+  They're the whole table's latest, even for a choice. An `n` of 0 gives no average. An `n` that's
+  at least the whole table's number of cohorts gives the same answer as leaving it out.
 - An event in an unfinished period changes no average, recent or not. No event finishes a period, and
   a finished period never reopens.
 - `rate()` is from 0 to 1, and is the share that was retained, apart from a float's rounding. The
@@ -224,12 +225,15 @@ proofs/found/.
   A `must not panic` in your file is refused, since Stet doesn't use this package's proofs for it.
 
 **Checked at run time:** that a period, an age or a `latest` that you pass is valid, and that a
-`Retention` or a `Breakdown` that you make yourself meets its `where`. One that doesn't panics.
+`Retention` or a `Breakdown` that you make yourself meets its `where`. A failed check panics. But
+`latest: none` is valid, and means every cohort. `CohortCount.of(n)` is none for a negative `n`, so
+handle that before you pass it as `latest`, or you'll silently get the all-time average.
 
 **Only tested**
-- The text of the reports: which lines and columns they have, which figure goes where, and how it's
-  written. They're compared with examples, and with a plain list of events. So are the table's
-  answers, with Text, Int, tuple and record keys, and with segments for Int keys.
+- The text of the reports: which lines and columns they have, that they use your choice and your
+  `latest`, which figure goes where, and how it's written. They're compared with examples, and with
+  a plain list of events. So are the table's answers, with Text, Int, tuple and record keys, and
+  with segments for Int keys.
 - That the order of names, which is proved by Stet's `<` on text, is the order of code points.
 - That one long batch of consecutive periods is quick in any order, as is one with many names for a
   key, that no count visits the keys, and that a bitmap stays short. A script runs a million keys in
