@@ -1,11 +1,7 @@
 # Notes
 
 ## Open questions about the spec
-- For a choice of segments, are a recent average's latest N cohorts the whole table's, or the
-  choice's own? The ticket's cases fit both. They're the whole table's, since otherwise the segments'
-  averages wouldn't add up to the table's (rule 9), and a comparison's lines would cover different
-  periods. So a segment with no new keys in some of them pools fewer than N of its own rows, and one
-  with none in any has no recent average.
+None.
 
 ## Rules that must always hold
 1. A key counts once in a period, however often it was active there, and no event is lost.
@@ -66,5 +62,7 @@ On recent averages:
 - Given N, an average pools the latest N cohorts that have finished its age, or all that have if
   they're fewer. A period in which no key is new isn't a cohort. With no keys to pool, as when N is
   0, there's no average. A negative N is invalid, as a negative age is.
+- The owner has settled that the latest N cohorts are the whole table's, whatever is chosen, even
+  where that leaves a quiet segment with no recent average.
 - N changes only the averages in a report, and the retention report's label "average" to "last N",
   even if there are fewer cohorts. A report with no rows still has no such line.
