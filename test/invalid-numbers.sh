@@ -25,6 +25,16 @@ END
 }
 
 status=0
+
+# Period.of, Age.of and CohortCount.of give none for an invalid number. Only a parameter or a field
+# that's optional could take that unchecked, so the interface has none. Results may be optional.
+stet doc cohorts.stet report.stet --quiet > "$work/interface"
+grep -q '^pub fn comparison' "$work/interface"
+if grep -E '^pub (fn|data) ' "$work/interface" | sed 's/ -> [^,()]*$//' | grep '?'; then
+  echo "Those would take an invalid number's none for a value."
+  status=1
+fi
+
 while read -r call; do
   # The program has to work with a valid number, or its failures below would show nothing.
   answer "$call" outside 2 | grep -q . || { cat "$work/errors"; exit 1; }
