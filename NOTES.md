@@ -19,6 +19,7 @@ None.
 11. Every rule that holds for the whole table holds for any choice of segments.
 12. A recent average is exactly the retained keys of the cohorts that it pools, out of their sizes.
 13. When N is at least the table's number of cohorts, every average is exactly the one without N.
+14. An invalid N never gives an average. A program that passes one is refused, or stops.
 
 ## Other rules
 These eight were open questions, and the owner has settled them.
@@ -65,4 +66,5 @@ On recent averages:
 - The owner has settled that the latest N cohorts are the whole table's, whatever is chosen, even
   where that leaves a quiet segment with no recent average.
 - N changes only the averages in a report, and the retention report's label "average" to "last N",
-  even if there are fewer cohorts. A report with no rows still has no such line.
+  even if there are fewer cohorts. A report with no rows still has no such line. The largest possible
+  N counts as leaving it out, label included.

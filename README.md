@@ -37,7 +37,8 @@ A `*` marks a period that isn't finished. demo/main.stet is a longer example, wi
 **Number your periods consecutively,** as `year * 12 + month - 1` does, and not as 202612, 202701.
 A `Period` is any Int strictly between -2^62 and 2^62. Passing another, or a negative age or number
 of cohorts, panics, so check a number from outside with `Period.of(n)`, `Age.of(n)` or
-`CohortCount.of(n)`.
+`CohortCount.of(n)`. Each gives none for an invalid number, and a program that passes that on
+without handling it doesn't build.
 
 | Call | What it does |
 |-|-|
@@ -160,6 +161,10 @@ Months 2 and 4 kept 2 of 3.
 - **The latest cohorts are the whole table's, whatever segments you choose.** So a comparison's lines
   cover the same cohorts, and their counts add up to the table's. A segment with no new keys in some
   of them pools fewer than `n` of its own rows, and one with none in any has no recent average.
+- `latest` isn't an optional, so `latest: none` doesn't build. To pool every cohort, leave it out or
+  pass `all_cohorts`, which is the largest Int, and keeps the label "average". If you hold an optional
+  whose none means "no limit", write `latest: limit else all_cohorts`. Don't do that with the result
+  of `CohortCount.of(n)`, whose none means "invalid".
 - In a report, only the averages and the label "average" change. Sizes and numbers of keys still
   count every cohort.
 
@@ -225,15 +230,14 @@ proofs/found/.
   A `must not panic` in your file is refused, since Stet doesn't use this package's proofs for it.
 
 **Checked at run time:** that a period, an age or a `latest` that you pass is valid, and that a
-`Retention` or a `Breakdown` that you make yourself meets its `where`. A failed check panics. But
-`latest: none` is valid, and means every cohort. `CohortCount.of(n)` is none for a negative `n`, so
-handle that before you pass it as `latest`, or you'll silently get the all-time average.
+`Retention` or a `Breakdown` that you make yourself meets its `where`. A failed check panics.
 
 **Only tested**
 - The text of the reports: which lines and columns they have, that they use your choice and your
   `latest`, which figure goes where, and how it's written. They're compared with examples, and with
   a plain list of events. So are the table's answers, with Text, Int, tuple and record keys, and
   with segments for Int keys.
+- That a program gets no answer for a negative `latest`, and that no call takes an optional number.
 - That the order of names, which is proved by Stet's `<` on text, is the order of code points.
 - That one long batch of consecutive periods is quick in any order, as is one with many names for a
   key, that no count visits the keys, and that a bitmap stays short. A script runs a million keys in

@@ -23,6 +23,9 @@ pub type Age = history.Age
 // How many of the latest cohorts an average pools. It's any Int that isn't negative.
 pub type CohortCount = Int where it >= 0
 
+// The largest count, which pools every cohort. It's the same as leaving `latest` out.
+pub const all_cohorts: CohortCount = Int.max_value()
+
 // What a key is in one period: `:new`, `:continuing`, `:returning` or `:lapsed`.
 pub type Status = history.Status
 
@@ -534,7 +537,7 @@ pub fn Table.average_retention(
   self,
   age: Age,
   choice: Choice = :all,
-  latest: CohortCount? = none,
+  latest: CohortCount = all_cohorts,
 ) -> Retention? {
   claim never panics
   claim terminates
@@ -546,7 +549,7 @@ pub fn Table.average_retention(
   }
 
   // With no limit, or one that's at least the number of cohorts, no finished key is left out.
-  claim if not (latest is some(count) and count < @cohorts().size) {
+  claim if latest == all_cohorts or latest >= @cohorts().size {
     (result?.size else 0) == @count_finished_in(age, choice)
       and (result?.retained else 0) == @count_finished_and_retained_in(age, choice)
   }
@@ -562,7 +565,7 @@ pub fn Table.average_retention(
     prove @totals.whole_table().get(:new(known.cohort)) > 0
   }
 
-  left_out = if latest is some(count) { @last_left_out(age, count) } else { none }
+  left_out = if latest == all_cohorts { none } else { @last_left_out(age, latest) }
   prove every cohort, _ in cohorts {
     @pools(cohort, age, latest)
       == (@has_ended(cohort + age) and not (left_out is some(last) and cohort <= last))
@@ -691,7 +694,7 @@ pub spec fn Table.count_finished_and_retained_in(self, age: Int, choice: Choice)
   )
 }
 
-pub spec fn Table.count_pooled(self, age: Int, choice: Choice, latest: CohortCount?) -> Int {
+pub spec fn Table.count_pooled(self, age: Int, choice: Choice, latest: CohortCount) -> Int {
   @histories.values()
     .count(known => choice.has(known.segment) and @pools(known.cohort, age, latest))
 }
@@ -700,7 +703,7 @@ pub spec fn Table.count_pooled_and_retained(
   self,
   age: Int,
   choice: Choice,
-  latest: CohortCount?,
+  latest: CohortCount,
 ) -> Int {
   @histories.values().count(
     known => choice.has(known.segment)
@@ -728,9 +731,8 @@ pub spec fn Table.count_finished_and_retained(self, age: Int) -> Int {
 }
 
 // An average pools a cohort that has finished its age, unless `latest` later ones have too.
-pub spec fn Table.pools(self, cohort: Int, age: Int, latest: CohortCount?) -> Bool {
-  @has_ended(cohort + age)
-    and not (latest is some(count) and @count_later_cohorts(cohort, age) >= count)
+pub spec fn Table.pools(self, cohort: Int, age: Int, latest: CohortCount) -> Bool {
+  @has_ended(cohort + age) and @count_later_cohorts(cohort, age) < latest
 }
 
 // The whole table's cohorts that are later than this one, and have finished this age.
@@ -738,6 +740,7 @@ pub spec fn Table.count_later_cohorts(self, cohort: Int, age: Int) -> Int {
   opaque
 
   claim result >= 0
+  claim if cohort > -(1 << 62) { result < all_cohorts }
 
   range_list(cohort + 1, 1 << 62).count(later => @is_finished_cohort(later, age))
 }
@@ -782,7 +785,7 @@ internal proof fn counts_add_up<K: Key + Copy + Owned>(
   both: Choice,
   period: Period,
   age: Age,
-  latest: CohortCount?,
+  latest: CohortCount,
 ) {
   require every name: Text {
     if activity.count_in_segment(name) > 0 {
@@ -834,7 +837,7 @@ internal proof fn pooled_counts_agree<K: Key + Copy + Owned>(
   earlier: Table<K>,
   age: Age,
   choice: Choice,
-  latest: CohortCount?,
+  latest: CohortCount,
 ) {
   require activity.keeps_finished_periods(earlier)
   claim activity.count_pooled(age, choice, latest) == earlier.count_pooled(age, choice, latest)

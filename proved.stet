@@ -5,7 +5,7 @@
 // `stet prove` would list the steps that this program never reaches as "Not proved".
 
 import ./cohorts {
-  Age, Breakdown, Choice, CohortCount, Event, NamedEvent, Period, Retention, Table,
+  Age, Breakdown, Choice, CohortCount, Event, NamedEvent, Period, Retention, Table, all_cohorts,
 }
 import ./report
 
@@ -32,7 +32,7 @@ pub data Device { fleet: Text, serial: Int }
 // Each function is then proved for all arguments, and not just for these. Add any new one here.
 fn call_everything<K: Key + Copy + Owned>(key: K, other: K, period: Period, age: Age) {
   var activity = Table<K>.new()
-  _ = unfinished_event_keeps_averages(edit activity, key, period, "", age, :all, none)
+  _ = unfinished_event_keeps_averages(edit activity, key, period, "", age, :all, all_cohorts)
   event_moves_only_its_key(edit activity, key, period, other)
   batch_leaves_no_cohort_late(edit activity, [Event { key, period }])
 
@@ -42,7 +42,7 @@ fn call_everything<K: Key + Copy + Owned>(key: K, other: K, period: Period, age:
   proof status_follows_from_events(activity, key, period)
 
   // The same goes for this one.
-  proof choices_add_up(activity, :all, :all, :all, period, age, none)
+  proof choices_add_up(activity, :all, :all, :all, period, age, all_cohorts)
 
   activity.record(key, period)
   activity.record_all([Event { key: other, period }])
@@ -76,7 +76,7 @@ pub fn unfinished_event_keeps_averages<K: Key + Copy + Owned>(
   segment: Str,
   age: Age,
   choice: Choice,
-  latest: CohortCount?,
+  latest: CohortCount,
 ) -> Bool {
   require not activity.is_finished(period)
   claim result
@@ -140,7 +140,7 @@ pub proof fn choices_add_up<K: Key + Copy + Owned>(
   both: Choice,
   period: Period,
   age: Age,
-  latest: CohortCount?,
+  latest: CohortCount,
 ) {
   spec is_shared_out = every segment in activity.segments() {
     Int(one.has(segment.name)) + Int(other.has(segment.name)) == Int(both.has(segment.name))

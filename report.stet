@@ -6,7 +6,9 @@ must not panic
 
 import unicode { Align }
 
-import ./cohorts { Age, Choice, CohortCount, Period, Retention, Row, Segment, Table, unnamed }
+import ./cohorts {
+  Age, Choice, CohortCount, Period, Retention, Row, Segment, Table, all_cohorts, unnamed,
+}
 
 // Returns a line for each cohort, with a column for each age up to `max_age`, and then the
 // averages. A * marks a period that isn't finished, and a - an age that has no average. With
@@ -16,7 +18,7 @@ pub fn retention<K: Key + Copy + Owned>(
   max_age: Age,
   name_of: fn(Period) -> Text,
   choice: Choice = :all,
-  latest: CohortCount? = none,
+  latest: CohortCount = all_cohorts,
 ) -> Text {
   rows = activity.rows(max_age, choice)
   age_count = count_ages(rows)
@@ -26,7 +28,7 @@ pub fn retention<K: Key + Copy + Owned>(
   }
 
   if not rows.is_empty() {
-    label: Text = if latest is some(count) { "last {count}" } else { "average" }
+    label: Text = if latest == all_cohorts { "average" } else { "last {latest}" }
     lines.push(averages(label, "", activity, age_count, choice, latest))
   }
 
@@ -39,7 +41,7 @@ pub fn retention<K: Key + Copy + Owned>(
 pub fn comparison<K: Key + Copy + Owned>(
   activity: Table<K>,
   max_age: Age,
-  latest: CohortCount? = none,
+  latest: CohortCount = all_cohorts,
 ) -> Text {
   age_count = count_ages(activity.rows(max_age))
   var lines: List<List<Text>> = [heading("segment", "keys", age_count)]
@@ -100,7 +102,7 @@ fn averages<K: Key + Copy + Owned>(
   activity: Table<K>,
   age_count: Size,
   choice: Choice,
-  latest: CohortCount?,
+  latest: CohortCount,
 ) -> List<Text> {
   var line: List<Text> = [label, size]
   for age in 0..age_count {

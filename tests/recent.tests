@@ -1,5 +1,5 @@
 // Averages of only the latest cohorts.
-import cohorts { Age, Choice, CohortCount, Period, Table }
+import cohorts { Age, Choice, CohortCount, Period, Retention, Table, all_cohorts }
 import cohorts/report
 
 const log: List<(Text, Text, List<Period>)> = [
@@ -109,7 +109,15 @@ fn last_line(latest: CohortCount) -> Text {
 test "that line is labelled with the number given, however many cohorts it pools" {
   expect last_line(0) == "last 0 - - -"
   expect last_line(9) == "last 9 100.0% 71.4% 60.0%"
-  expect last_line(Int.max_value()) == "last 9223372036854775807 100.0% 71.4% 60.0%"
+  expect last_line(Int.max_value() - 1) == "last 9223372036854775806 100.0% 71.4% 60.0%"
+}
+
+test "the largest number is the same as leaving it out" {
+  activity = customers()
+  expect all_cohorts == Int.max_value()
+  expect last_line(all_cohorts) == "average 100.0% 71.4% 60.0%"
+  expect activity.average_retention(1) is Retention { retained: 5, size: 7, .. }
+  expect report.comparison(activity, 2, all_cohorts) == report.comparison(activity, 2)
 }
 
 test "the comparison shows recent averages, beside all of each segment's keys" {
