@@ -56,6 +56,8 @@ On segments:
   retention report has as many ages as its own earliest cohort's row.
 - The comparison has the ages of the whole table's retention report. Its "(none)" and "all" are only
   labels, so a segment with one of those names has its own line, in its place by code point.
+- A name that has had a key stays in memory, but a segment doesn't go on costing memory for keys that
+  have left it, whether or not others remain.
 - The owner accepts what segments cost a program that names none: 12% in recording time, and 8 bytes
   a key.
 

@@ -173,8 +173,11 @@ A key's bitmap is one word for its first 64 periods, and grows only for later st
 which it was active. No count has to visit the keys. In one run, 14 million events for a million Int
 keys over 24 periods took 2.3 seconds and 70 MB. With those keys in 200 segments, they took 3.1
 seconds and 72 MB, and the comparison took 4 ms. An answer for a choice takes time in proportion to
-the number of names in it. A name that has ever had a key stays in memory. A recent average also
-sorts the table's cohorts, so a comparison of 200 segments over 24 cohorts took 8 ms.
+the number of names in it. A recent average also sorts the table's cohorts, so a comparison of 200
+segments over 24 cohorts took 8 ms.
+
+A name that has ever had a key stays in memory, but a segment gives back the room of keys that leave
+it. Three years of days for 100 keys, recorded newest first under 21,900 names, took 19 MB.
 
 **Load a long log oldest first, or in one batch.** Moving a key to an earlier cohort or another
 segment takes time in proportion to its active periods, and each older batch moves it again. A year
@@ -242,6 +245,7 @@ proofs/found/.
 - That one long batch of consecutive periods is quick in any order, as is one with many names for a
   key, that no count visits the keys, and that a bitmap stays short. A script runs a million keys in
   200 segments, but the times and the memory above were measured by hand.
+- That a segment doesn't go on costing memory for keys that have left it.
 - That a new project can add the package with no warning of panics, finds no guard in it that would
   stop a release, and can run the examples above. slow/user-release.sh, which is run by hand, makes
   a release with its own type of key.

@@ -1,7 +1,11 @@
 // A count for each label, which is 0 until it's changed.
 
 // A count that returns to 0 is dropped, so a cohort that all its keys have left holds no entries.
-pub type Counts<Label: Key + Plain> { pub readonly nonzero: Map<Label, Int> }
+pub type Counts<Label: Key + Plain> {
+  pub readonly nonzero: Map<Label, Int>,
+  // The most entries that the map has had at a removal, since it last gave back its spare room.
+  peak: Size = 0,
+}
   claim every _, count in @nonzero { count != 0 }
 
 pub fn Counts.new() -> Counts<Label> {
@@ -20,7 +24,16 @@ pub fn Counts.add(edit self, label: Label, change: Int) {
 
   edit count = @nonzero.get_or_insert(label, 0)
   count += change
-  if count == 0 { @nonzero.swap_remove(label) }
+  if count != 0 { return }
+
+  // A Map keeps the room of what's removed. Giving that back takes time in proportion to the
+  // entries that remain, so it waits until as many have gone.
+  @peak = max(@peak, @nonzero.size)
+  @nonzero.swap_remove(label)
+  if @nonzero.size <= @peak / 2 {
+    @nonzero.shrink_to_fit()
+    @peak = @nonzero.size
+  }
 }
 
 pub spec fn Counts.is_within(self, limit: Int) -> Bool {
