@@ -1,4 +1,6 @@
 // How a comparison shows a segment's name.
+import unicode
+
 import cohorts { Choice, Table }
 import cohorts/report
 
@@ -54,4 +56,76 @@ test label_of {
   "a\u{fffd}b"  => "a\u{fffd}b"
   "\u{0}"       => `"\u{0}"`
   "a\u{10fe80}" => `"a\u{10fe80}"`
+}
+
+// Returns the name that a label stands for, or none for the total's. If every name can be read back
+// from its label, then no two have the same one, and none has the total's.
+fn read_back(label: Str) -> Text? {
+  if label == "all" { return none }
+  if label == "(none)" { return "" }
+  quoted = label.strip_prefix(`"`) else return label
+  var rest = try quoted.strip_suffix(`"`), name = ""
+  loop {
+    (plain, escaped) = rest.cut('\\')
+    name.add(plain)
+    rest = escaped else return name
+    if rest.strip_prefix(`u{`) is some(code) {
+      (digits, after) = code.cut('}')
+      name.push_char(try Char.of(u32(try digits.parse_digits(16))))
+      rest = try after
+    } else {
+      name.add(rest.first_bytes(1))
+      rest = rest[1..]
+    }
+  }
+}
+
+const pieces: List<Text> = [
+  "all",
+  "(none)",
+  "a",
+  " ",
+  "\u{a0}",
+  "\n",
+  "\u{200e}",
+  "\u{fffd}",
+  `"`,
+  `\`,
+  `u{a}`,
+  `\u{200e}`,
+]
+
+fn expect_clear_label(name: Str) {
+  label = label_of(name)
+  expect read_back(label) == name
+
+  // White space at an end couldn't be seen, and a name that needs no quotes gets none.
+  expect unicode.trim(label) == label
+  is_plain = unicode.format_table([[name]], []) == "{name}\n"
+    and unicode.trim(name) == name
+    and read_back(name) == name
+    and not name.starts_with(`"`)
+  expect (label == name) == (is_plain and name != "")
+}
+
+test "any name can be read back from its label" (name: Text) { expect_clear_label(name) }
+
+test "so can one that's made of what labels are made of" {
+  some_pieces = pieces + [""]
+  for first in some_pieces {
+    for second in some_pieces {
+      for third in some_pieces { expect_clear_label(first + second + third) }
+    }
+  }
+}
+
+test "no character at all is lost from a label" {
+  for first in 0..0x11_0000 by 1024 {
+    var name = "a"
+    for code in first..first + 1024 {
+      if Char.of(u32(code)) is some(character) { name.push_char(character) }
+    }
+
+    expect read_back(label_of(name)) == name
+  }
 }
