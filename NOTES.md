@@ -20,6 +20,7 @@ None.
 12. A recent average is exactly the retained keys of the cohorts that it pools, out of their sizes.
 13. When N is at least the table's number of cohorts, every average is exactly the one without N.
 14. An invalid N never gives an average. A program that passes one is refused, or stops.
+15. Two different segments never get the same text as their label, and none gets that of the total.
 
 ## Other rules
 These eight were open questions, and the owner has settled them.
@@ -55,7 +56,8 @@ On segments:
 - Finished periods and the latest period are the whole table's, whatever is chosen. A choice's
   retention report has as many ages as its own earliest cohort's row.
 - The comparison has the ages of the whole table's retention report. Its "(none)" and "all" are only
-  labels, so a segment with one of those names has its own line, in its place by code point.
+  labels, so a segment with one of those names has its own line, in quotes. Lines are in the order of
+  the names, and not of the labels.
 - A name that has had a key stays in memory, but a segment doesn't go on costing memory for keys that
   have left it, whether or not others remain.
 - The owner accepts what segments cost a program that names none: 12% in recording time, and 8 bytes

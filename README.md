@@ -114,6 +114,16 @@ Basic or unnamed, and active in month 2: 2
 `segments()` gives the `name` and `key_count` of each segment that has keys, in code point order with
 the unnamed last.
 
+**Trim your names.** "ads" and "ads " are two segments, and a name of one space, as from a blank
+field, beats any word.
+
+**In a comparison, each segment has a label of its own.** A name is shown in double quotes if it
+starts or ends with white space, starts with a double quote, is "all" or "(none)", or holds a
+character that isn't safe to print, such as a control character or a mark of text direction. Inside
+the quotes, such a character is written as its code point, as in `"ads\u{200e}"`, and a double quote
+or a backslash gets a backslash before it. Letters that merely look alike, such as a Latin and a
+Cyrillic "a", aren't marked. Everything but the label uses the name itself.
+
 **To count only some segments,** pass `Choice.of(names)` after the required arguments of `key_count`,
 `cohorts`, `retention`, `rows`, `average_retention`, `breakdown`, `report.retention` or
 `report.breakdown`. Their keys are pooled, so each weighs the same. A name counts once however often
@@ -241,6 +251,7 @@ proofs/found/.
   a plain list of events. So are the table's answers, with Text, Int, tuple and record keys, and
   with segments for Int keys.
 - That a program gets no answer for a negative `latest`, and that no call takes an optional number.
+- That no two segments get the same label in a comparison, and that none gets the total's.
 - That the order of names, which is proved by Stet's `<` on text, is the order of code points.
 - That one long batch of consecutive periods is quick in any order, as is one with many names for a
   key, that no count visits the keys, and that a bitmap stays short. A script runs a million keys in

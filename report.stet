@@ -10,6 +10,9 @@ import ./cohorts {
   Age, Choice, CohortCount, Period, Retention, Row, Segment, Table, all_cohorts, unnamed,
 }
 
+const total_label = "all"
+const unnamed_label = "(none)"
+
 // Returns a line for each cohort, with a column for each age up to `max_age`, and then the
 // averages. A * marks a period that isn't finished, and a - an age that has no average. With
 // `latest`, each average pools only that many cohorts, and their line is labelled as in "last 3".
@@ -36,8 +39,9 @@ pub fn retention<K: Key + Copy + Owned>(
 }
 
 // Returns a line of averages for each segment, and then "all" for the whole table, at the ages that
-// `retention` has. The unnamed are shown as "(none)". With `latest`, each average pools only that
-// many cohorts, which are the same on every line.
+// `retention` has. The unnamed are shown as "(none)", and a name that could be mistaken for another
+// label is quoted. With `latest`, each average pools only that many cohorts, which are the same on
+// every line.
 pub fn comparison<K: Key + Copy + Owned>(
   activity: Table<K>,
   max_age: Age,
@@ -46,13 +50,13 @@ pub fn comparison<K: Key + Copy + Owned>(
   age_count = count_ages(activity.rows(max_age))
   var lines: List<List<Text>> = [heading("segment", "keys", age_count)]
   for Segment { name, key_count } in activity.segments() {
-    label = if name == unnamed { "(none)" } else { name[..] }
+    label = segment_label(name)
     lines.push(averages(label, "{key_count}", activity, age_count, Choice.of([name]), latest))
   }
 
   key_count = activity.key_count()
   if key_count > 0 {
-    lines.push(averages("all", "{key_count}", activity, age_count, :all, latest))
+    lines.push(averages(total_label, "{key_count}", activity, age_count, :all, latest))
   }
 
   aligned(lines)
@@ -85,6 +89,33 @@ pub fn breakdown<K: Key + Copy + Owned>(
   }
 
   aligned(lines)
+}
+
+// Only a quoted label starts with a quote, and its escapes can be undone, so no two are the same.
+fn segment_label(name: Str) -> Text {
+  if name == unnamed { return unnamed_label }
+  if not needs_quotes(name) { return name }
+
+  var label = "\""
+  for character in name.chars {
+    if character.is_unsafe_to_print() {
+      label.add("\\u\{{Int(character).hex(1)}\}")
+    } else {
+      if character is '"' | '\\' { label.push('\\') }
+      label.push_char(character)
+    }
+  }
+
+  label + "\""
+}
+
+// The characters that are unsafe to print are those that `format_table` would drop or replace.
+fn needs_quotes(name: Str) -> Bool {
+  name == total_label
+    or name == unnamed_label
+    or name.starts_with("\"")
+    or unicode.trim(name) != name
+    or name.chars.any(character => character.is_unsafe_to_print())
 }
 
 // The earliest cohort has the longest row.

@@ -159,11 +159,11 @@ test "a segment that's named like a label is an ordinary one" {
   activity.record(each(1, 2), 2)
   activity.finish_through(2)
   expect comparison(activity, 1).lines() == [
-    "segment  keys   age 0  age 1",
-    "(none)      3  100.0%   0.0%",
-    "all         2  100.0%  50.0%",
-    "(none)      1  100.0%   0.0%",
-    "all         6  100.0%  16.7%",
+    `segment   keys   age 0  age 1`,
+    `"(none)"     3  100.0%   0.0%`,
+    `"all"        2  100.0%  50.0%`,
+    `(none)       1  100.0%   0.0%`,
+    `all          6  100.0%  16.7%`,
   ]
 }
 
@@ -171,7 +171,7 @@ test "a name can't add a line to a comparison" {
   var activity = Table<Int>.new()
   activity.record(1, 1, "a\nall")
   expect comparison(activity, 0).lines()
-    == ["segment  keys  age 0", "a\u{fffd}all       1      -", "all         1      -"]
+    == [`segment      keys  age 0`, `"a\u{a}all"     1      -`, `all             1      -`]
 }
 
 test "an empty table's comparison is just the heading" {

@@ -103,9 +103,9 @@ fn expect_clear_label(name: Str) {
   expect unicode.trim(label) == label
   is_plain = unicode.format_table([[name]], []) == "{name}\n"
     and unicode.trim(name) == name
-    and read_back(name) == name
+    and name is not "" | "all" | "(none)"
     and not name.starts_with(`"`)
-  expect (label == name) == (is_plain and name != "")
+  expect (label == name) == is_plain
 }
 
 test "any name can be read back from its label" (name: Text) { expect_clear_label(name) }

@@ -141,7 +141,12 @@ fn Model.retention_report(self, max_age: Int, latest: CohortCount? = none) -> Li
 fn Model.comparison(self, max_age: Int, latest: CohortCount? = none) -> List<Text> {
   ages = List.filled_by(@rows(max_age).map(row => row.by_age.size).max() else 0, age => age)
   var parts = @segments().map(segment => {
-    label: Text = if segment.name == "" { "(none)" } else { segment.name }
+    label: Text = match segment.name {
+      "" => "(none)"
+      "all" => `"all"`
+      else => segment.name
+    }
+
     (label, @only([segment.name]))
   })
 
