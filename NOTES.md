@@ -60,6 +60,8 @@ On segments:
   the names, and not of the labels.
 - A name that has had a key stays in memory, but a segment doesn't go on costing memory for keys that
   have left it, whether or not others remain.
+- With a million keys in 1,000 segments, a retention report takes a few seconds at most, for any
+  choice.
 - The owner accepts what segments cost a program that names none: 12% in recording time, and 8 bytes
   a key.
 

@@ -182,9 +182,14 @@ Months 2 and 4 kept 2 of 3.
 A key's bitmap is one word for its first 64 periods, and grows only for later stretches of 64 in
 which it was active. No count has to visit the keys. In one run, 14 million events for a million Int
 keys over 24 periods took 2.3 seconds and 70 MB. With those keys in 200 segments, they took 3.1
-seconds and 72 MB, and the comparison took 4 ms. An answer for a choice takes time in proportion to
-the number of names in it. A recent average also sorts the table's cohorts, so a comparison of 200
-segments over 24 cohorts took 8 ms.
+seconds and 72 MB, and the comparison took 4 ms. A recent average also sorts the table's cohorts, so
+a comparison of 200 segments over 24 cohorts took 8 ms.
+
+One answer for a choice takes time in proportion to the number of names in it. But `rows` and
+`report.retention` first add up the chosen segments if that's quicker, so use them in place of a loop
+over cohorts or ages. For a million keys in 1,000 segments over 1,095 days, a retention report to age
+365 took 0.15 seconds for all the segments but one. A comparison has averages for every segment, and
+took 5 seconds.
 
 A name that has ever had a key stays in memory, but a segment gives back the room of keys that leave
 it. Three years of days for 100 keys, recorded newest first under 21,900 names, took 19 MB.
@@ -254,8 +259,9 @@ proofs/found/.
 - That no two segments get the same label in a comparison, and that none gets the total's.
 - That the order of names, which is proved by Stet's `<` on text, is the order of code points.
 - That one long batch of consecutive periods is quick in any order, as is one with many names for a
-  key, that no count visits the keys, and that a bitmap stays short. A script runs a million keys in
-  200 segments, but the times and the memory above were measured by hand.
+  key, that no count visits the keys, and that a bitmap stays short. Also that no choice makes a
+  retention report slow. Scripts run a million keys in 200 and in 1,000 segments, but the times and
+  the memory above were measured by hand.
 - That a segment doesn't go on costing memory for keys that have left it.
 - That a new project can add the package with no warning of panics, finds no guard in it that would
   stop a release, and can run the examples above. slow/user-release.sh, which is run by hand, makes

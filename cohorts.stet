@@ -12,6 +12,7 @@ must not panic
 import ./src/bitmap { is_rising }
 import ./src/history { Figure, History }
 import ./src/segments { Segments, comes_before, outranks }
+import ./src/totals { Totals }
 
 // The number of a month, a week or any other step of time, where the next one is 1 greater. It's
 // any Int strictly between -2^62 and 2^62, and `Period.of(n)` checks a number from outside.
@@ -367,11 +368,21 @@ pub fn Table.key_count(self, choice: Choice = :all) -> Int {
   @total(:keys, choice)
 }
 
-fn Table.total(self, figure: Figure, choice: Choice) -> Int {
+fn Table.total(self, figure: Figure, choice: Choice, merged: Totals? = none) -> Int {
+  proved require @is_merged(merged, choice)
   claim result
     == @histories.values().count(known => choice.has(known.segment) and known.counts_in(figure))
 
+  if merged is some(totals) { return totals.get(figure) }
   @totals.total(figure, choice, proof_only(@histories.values()))
+}
+
+// Adds up the chosen segments once, if that would speed up reading every cohort at this many ages.
+fn Table.merged(self, choice: Choice, age_count: F64) -> Totals? {
+  claim @is_merged(result, choice)
+
+  cohort_count = F64(@totals.whole_table().cohort_sizes.nonzero.size)
+  @totals.merged(choice, cohort_count * age_count, proof_only(@histories.values()))
 }
 
 pub fn Table.was_active(self, key: K, period: Period) -> Bool {
@@ -460,14 +471,21 @@ pub fn Table.cohorts(self, choice: Choice = :all) -> List<Period> {
 
   claim every at in 1..result.size { result[at - 1] < result[at] }
 
+  @chosen_cohorts(choice, none)
+}
+
+fn Table.chosen_cohorts(self, choice: Choice, merged: Totals?) -> List<Period> {
+  proved require @is_merged(merged, choice)
+  claim every cohort: Period {
+    result.has(cohort) == (@count_with_status_in(:new, cohort, choice) > 0)
+  }
+
+  claim is_rising(result)
+
   prove every cohort: Period {
     @totals.whole_table().cohort_sizes.get(cohort) >= @count_with_status_in(:new, cohort, choice)
   } by {
     prove @totals.whole_table().get(:new(cohort)) == @count_with_status(:new, cohort)
-  }
-
-  prove every cohort: Period {
-    @total(:new(cohort), choice) == @count_with_status_in(:new, cohort, choice)
   }
 
   all = @totals.whole_table().cohort_sizes.nonzero.keys().sorted()
@@ -475,7 +493,20 @@ pub fn Table.cohorts(self, choice: Choice = :all) -> List<Period> {
     every i in 0..j { all[i] < all[j] }
   }
 
-  all.filter(cohort => @total(:new(cohort), choice) > 0)
+  var chosen = List<Period>()
+  for at, cohort in all {
+    invariant is_rising(chosen)
+    invariant every period: Period {
+      chosen.has(period)
+        == (all[..at].has(period) and @count_with_status_in(:new, period, choice) > 0)
+    }
+
+    size = @total(:new(cohort), choice, merged)
+    prove size == @count_with_status_in(:new, cohort, choice)
+    if size > 0 { chosen.push(cohort) }
+  }
+
+  chosen
 }
 
 // Returns none if the cohort has no keys.
@@ -494,13 +525,21 @@ pub fn Table.retention(self, cohort: Period, age: Age, choice: Choice = :all) ->
 
   size = @total(:new(cohort), choice)
   if size == 0 { return none }
-  @cell(cohort, size, age, choice)
+  @cell(cohort, size, age, choice, none)
 }
 
-fn Table.cell(self, cohort: Period, size: Int, age: Age, choice: Choice) -> Retention {
+fn Table.cell(
+  self,
+  cohort: Period,
+  size: Int,
+  age: Age,
+  choice: Choice,
+  merged: Totals?,
+) -> Retention {
   proved require size == @count_with_status_in(:new, cohort, choice) > 0
+  proved require @is_merged(merged, choice)
 
-  retention_of(@total(:retained(cohort, age), choice), size, @has_finished_age(cohort, age))
+  retention_of(@total(:retained(cohort, age), choice, merged), size, @has_finished_age(cohort, age))
 }
 
 // Returns the whole retention table, earliest cohort first. Each row runs to `latest_period`, or
@@ -515,17 +554,25 @@ pub fn Table.rows(self, max_age: Age, choice: Choice = :all) -> List<Row> {
       and every age, cell in row.by_age { cell == @retention(row.cohort, age, choice) }
   }
 
+  merged = @merged(choice, F64(max_age) + 1.0)
+  cohorts = @chosen_cohorts(choice, merged)
+  prove cohorts == @cohorts(choice) by {
+    same_members_sorted(cohorts, @cohorts(choice), (a, b) => a < b)
+  }
+
   // A cohort's own period has events, so there's a latest period whenever there's a cohort.
-  prove every cohort in @cohorts(choice) {
+  prove every cohort in cohorts {
     @count_active(cohort) >= @count_with_status_in(:new, cohort, choice) > 0
   }
 
   latest = @latest_period() else return []
-  prove every cohort in @cohorts(choice) { cohort <= latest }
-  @cohorts(choice).map(cohort => {
-    size = @total(:new(cohort), choice)
-    by_age =
-      List.filled_by(row_length(cohort, latest, max_age), age => @cell(cohort, size, age, choice))
+  prove every cohort in cohorts { cohort <= latest }
+  cohorts.map(cohort => {
+    size = @total(:new(cohort), choice, merged)
+    by_age = List.filled_by(
+      row_length(cohort, latest, max_age),
+      age => @cell(cohort, size, age, choice, merged),
+    )
     Row { cohort, size, by_age }
   })
 }
@@ -556,6 +603,40 @@ pub fn Table.average_retention(
 
   // A limit of 0 pools nothing.
   claim if latest == 0 { result is none }
+
+  @average(age, choice, latest, none)
+}
+
+// Returns the averages at the first `age_count` ages, without visiting each chosen segment for
+// each.
+internal fn Table.average_retentions(
+  self,
+  age_count: Size,
+  choice: Choice,
+  latest: CohortCount,
+) -> List<Retention?> {
+  claim result.size == age_count
+  claim every age, average in result { average == @average_retention(age, choice, latest) }
+
+  merged = @merged(choice, F64(age_count))
+  List.filled_by(age_count, age => @average(age, choice, latest, merged))
+}
+
+fn Table.average(
+  self,
+  age: Age,
+  choice: Choice,
+  latest: CohortCount,
+  merged: Totals?,
+) -> Retention? {
+  proved require @is_merged(merged, choice)
+  claim (result?.size else 0) == @count_pooled(age, choice, latest)
+  claim (result?.retained else 0) == @count_pooled_and_retained(age, choice, latest)
+  claim if result is some(average) { average.is_finished }
+  claim if latest == all_cohorts or latest >= @cohorts().size {
+    (result?.size else 0) == @count_finished_in(age, choice)
+      and (result?.retained else 0) == @count_finished_and_retained_in(age, choice)
+  }
 
   cohorts = @totals.whole_table().cohort_sizes.nonzero
 
@@ -591,8 +672,8 @@ pub fn Table.average_retention(
     prove 0 <= retained <= size <= @histories.size
     if not @has_finished_age(cohort, age) { continue }
     if left_out is some(last) and cohort <= last { continue }
-    add_keys(edit retained, @total(:retained(cohort, age), choice))
-    add_keys(edit size, @total(:new(cohort), choice))
+    add_keys(edit retained, @total(:retained(cohort, age), choice, merged))
+    add_keys(edit size, @total(:new(cohort), choice, merged))
   }
 
   if size == 0 { return none }
@@ -728,6 +809,18 @@ pub spec fn Table.count_finished(self, age: Int) -> Int { @count_finished_in(age
 
 pub spec fn Table.count_finished_and_retained(self, age: Int) -> Int {
   @count_finished_and_retained_in(age, :all)
+}
+
+// If a choice's totals have been added up, they're what counting its keys would give.
+spec fn Table.is_merged(self, merged: Totals?, choice: Choice) -> Bool {
+  if merged is some(totals) {
+    every figure: Figure {
+      totals.get(figure)
+        == @histories.values().count(known => choice.has(known.segment) and known.counts_in(figure))
+    }
+  } else {
+    true
+  }
 }
 
 // An average pools a cohort that has finished its age, unless `latest` later ones have too.

@@ -136,8 +136,8 @@ fn averages<K: Key + Copy + Owned>(
   latest: CohortCount,
 ) -> List<Text> {
   var line: List<Text> = [label, size]
-  for age in 0..age_count {
-    line.push(activity.average_retention(age, choice, latest).map(percent) else "-")
+  for average in activity.average_retentions(age_count, choice, latest) {
+    line.push(average.map(percent) else "-")
   }
 
   line

@@ -36,6 +36,23 @@ pub fn Counts.add(edit self, label: Label, change: Int) {
   }
 }
 
+pub fn Counts.add_all(edit self, other: Counts<Label>) {
+  proved require every label: Label {
+    Int.min_value() <= @get(label) + other.get(label) <= Int.max_value()
+  }
+
+  claim every label: Label { @get(label) == (old self).get(label) + other.get(label) }
+
+  for label, count in other.nonzero {
+    invariant every any_label: Label {
+      @get(any_label)
+        == (old self).get(any_label) + (if _rest.has(any_label) { 0 } else { other.get(any_label) })
+    }
+
+    @add(label, count)
+  }
+}
+
 pub spec fn Counts.is_within(self, limit: Int) -> Bool {
   every label: Label { -limit <= @get(label) <= limit }
 }

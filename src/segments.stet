@@ -67,8 +67,10 @@ pub fn Segments.whole_table(self) -> read Totals {
 }
 
 // Returns one segment's count.
-pub fn Segments.get(self, name: Str, figure: Figure) -> Int {
-  if name == unnamed { @unnamed.get(figure) } else { @named.get(name)?.get(figure) else 0 }
+pub fn Segments.get(self, name: Str, figure: Figure) -> Int { @totals_of(name)?.get(figure) else 0 }
+
+fn Segments.totals_of(self, name: Str) -> read Totals? {
+  if name == unnamed { @unnamed } else { @named.get(name) }
 }
 
 // Returns the chosen segments' counts, added up. `histories` are those that have been counted.
@@ -97,6 +99,53 @@ pub fn Segments.total(
   }
 
   total
+}
+
+// Returns the chosen segments' totals added into one, for a caller that wants about `figure_count`
+// figures. Returns none if it's quicker to call `total` for each.
+pub fn Segments.merged(
+  self,
+  choice: Choice,
+  figure_count: F64,
+  histories: ProofOnly<List<History>>,
+) -> Totals? {
+  proved require histories.size <= max_keys
+  proved require every name: Text {
+    every figure: Figure {
+      @get(name, figure) == histories.count(known => known.counts_for(name, figure))
+    }
+  }
+
+  claim if result is some(merged) {
+    every figure: Figure {
+      merged.get(figure)
+        == histories.count(known => choice.has(known.segment) and known.counts_in(figure))
+    }
+  }
+
+  :only(names) = choice else return none
+  if @entry_count(names) >= figure_count * F64(names.size) { return none }
+
+  var merged = Totals.new()
+  for name in names {
+    invariant every figure: Figure {
+      merged.get(figure) == histories.count(
+        known => names.has(known.segment)
+          and not _rest.has(known.segment)
+          and known.counts_in(figure)
+      )
+    }
+
+    if @totals_of(name) is some(totals) { merged.add_all(totals) }
+  }
+
+  merged
+}
+
+fn Segments.entry_count(self, names: Set<Text>) -> F64 {
+  var count = 0.0
+  for name in names { count += F64(@totals_of(name)?.entry_count() else 0) }
+  count
 }
 
 // Returns the names of the segments that have keys, in order.

@@ -32,6 +32,28 @@ pub fn Totals.get(self, figure: Figure) -> Int {
   }
 }
 
+// Returns the number of figures that `add_all` would have to read.
+pub fn Totals.entry_count(self) -> Int {
+  @cohort_sizes.nonzero.size
+    + @active.nonzero.size
+    + @continuing.nonzero.size
+    + @retained.nonzero.size
+}
+
+// Counts all the keys that `other` does.
+pub fn Totals.add_all(edit self, other: Totals) {
+  proved require @has_room() and other.has_room()
+  claim every figure: Figure { @get(figure) == (old self).get(figure) + other.get(figure) }
+
+  proof each_count_has_room(self)
+  proof each_count_has_room(other)
+  @keys += other.keys
+  @cohort_sizes.add_all(other.cohort_sizes)
+  @active.add_all(other.active)
+  @continuing.add_all(other.continuing)
+  @retained.add_all(other.retained)
+}
+
 // Counts a key that has only been active in its cohort's period.
 pub fn Totals.add_key(edit self, history: History) {
   proved require @has_room()
