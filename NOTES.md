@@ -74,3 +74,6 @@ On recent averages:
 - N changes only the averages in a report, and the retention report's label "average" to "last N",
   even if there are fewer cohorts. A report with no rows still has no such line. The largest possible
   N counts as leaving it out, label included.
+
+On adding the package:
+- A package that's built on this one can be added to a project with no errors, as this one can.

@@ -266,3 +266,5 @@ proofs/found/.
 - That a new project can add the package with no warning of panics, finds no guard in it that would
   stop a release, and can run the examples above. slow/user-release.sh, which is run by hand, makes
   a release with its own type of key.
+- That a package that's built on this one can be added just as cleanly, by slow/package-on-top.sh,
+  which is also run by hand.

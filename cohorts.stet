@@ -355,7 +355,7 @@ pub fn Table.latest_period(self) -> Period? {
     prove @totals.whole_table().get(:active(period)) == @count_active(period)
   }
 
-  var periods = @totals.whole_table().active.nonzero.keys()
+  var periods = @totals.whole_totals().active.nonzero.keys()
   if @last_finished is some(last) { periods.push(last) }
   periods.max()
 }
@@ -373,7 +373,7 @@ fn Table.total(self, figure: Figure, choice: Choice, merged: Totals? = none) -> 
   claim result
     == @histories.values().count(known => choice.has(known.segment) and known.counts_in(figure))
 
-  if merged is some(totals) { return totals.get(figure) }
+  if merged is some(totals) { return totals.look_up(figure) }
   @totals.total(figure, choice, proof_only(@histories.values()))
 }
 
@@ -381,7 +381,7 @@ fn Table.total(self, figure: Figure, choice: Choice, merged: Totals? = none) -> 
 fn Table.merged(self, choice: Choice, age_count: F64) -> Totals? {
   claim @is_merged(result, choice)
 
-  cohort_count = F64(@totals.whole_table().cohort_sizes.nonzero.size)
+  cohort_count = F64(@totals.whole_totals().cohort_sizes.nonzero.size)
   @totals.merged(choice, cohort_count * age_count, proof_only(@histories.values()))
 }
 
@@ -421,7 +421,7 @@ pub fn Table.segments(self) -> List<Segment> {
     every i in 0..j { comes_before(result[i].name, result[j].name) }
   }
 
-  @totals.names().map(name => Segment { name, key_count: @totals.get(name, :keys) })
+  @totals.names().map(name => Segment { name, key_count: @totals.look_up(name, :keys) })
 }
 
 // Returns none before a key's first period, and while it stays away after lapsing. Until the period
@@ -488,7 +488,7 @@ fn Table.chosen_cohorts(self, choice: Choice, merged: Totals?) -> List<Period> {
     prove @totals.whole_table().get(:new(cohort)) == @count_with_status(:new, cohort)
   }
 
-  all = @totals.whole_table().cohort_sizes.nonzero.keys().sorted()
+  all = @totals.whole_totals().cohort_sizes.nonzero.keys().sorted()
   prove every j in 0..all.size {
     every i in 0..j { all[i] < all[j] }
   }
@@ -567,14 +567,44 @@ pub fn Table.rows(self, max_age: Age, choice: Choice = :all) -> List<Row> {
 
   latest = @latest_period() else return []
   prove every cohort in cohorts { cohort <= latest }
-  cohorts.map(cohort => {
-    size = @total(:new(cohort), choice, merged)
-    by_age = List.filled_by(
-      row_length(cohort, latest, max_age),
-      age => @cell(cohort, size, age, choice, merged),
-    )
-    Row { cohort, size, by_age }
-  })
+
+  var rows = List<Row>()
+  for at, cohort in cohorts {
+    invariant rows.size == at
+    invariant every done, row in rows {
+      row.cohort == cohorts[done] and @is_row(row, latest, max_age, choice)
+    }
+
+    rows.push(@row(cohort, latest, max_age, choice, merged))
+  }
+
+  rows
+}
+
+fn Table.row(
+  self,
+  cohort: Period,
+  latest: Period,
+  max_age: Age,
+  choice: Choice,
+  merged: Totals?,
+) -> Row {
+  proved require @is_merged(merged, choice)
+  proved require cohort <= latest and @count_with_status_in(:new, cohort, choice) > 0
+  claim result.cohort == cohort and @is_row(result, latest, max_age, choice)
+
+  size = @total(:new(cohort), choice, merged)
+  length = row_length(cohort, latest, max_age)
+  var by_age = List<Retention>()
+  by_age.reserve(length)
+  for age in 0..length {
+    invariant by_age.size == age
+    invariant every done, cell in by_age { @is_cell(cell, cohort, done, choice) }
+
+    by_age.push(@cell(cohort, size, age, choice, merged))
+  }
+
+  Row { cohort, size, by_age }
 }
 
 // Pools the cohorts that have finished this age, or only the `latest` so many of them, so that each
@@ -619,7 +649,17 @@ internal fn Table.average_retentions(
   claim every age, average in result { average == @average_retention(age, choice, latest) }
 
   merged = @merged(choice, F64(age_count))
-  List.filled_by(age_count, age => @average(age, choice, latest, merged))
+  var averages = List<Retention?>()
+  for age in 0..age_count {
+    invariant averages.size == age
+    invariant every done, average in averages {
+      average == @average_retention(done, choice, latest)
+    }
+
+    averages.push(@average(age, choice, latest, merged))
+  }
+
+  averages
 }
 
 fn Table.average(
@@ -638,7 +678,7 @@ fn Table.average(
       and (result?.retained else 0) == @count_finished_and_retained_in(age, choice)
   }
 
-  cohorts = @totals.whole_table().cohort_sizes.nonzero
+  cohorts = @totals.whole_totals().cohort_sizes.nonzero
 
   // Every key's cohort is among those that the loop visits.
   prove every known in @histories.values() { cohorts.has(known.cohort) } by {
@@ -756,7 +796,7 @@ pub spec fn Table.count_active_in(self, period: Int, choice: Choice) -> Int {
 }
 
 pub spec fn Table.count_with_status_in(self, status: Status, period: Int, choice: Choice) -> Int {
-  @histories.values().count(known => choice.has(known.segment) and known.has_status(status, period))
+  @all_histories().count(known => choice.has(known.segment) and known.has_status(status, period))
 }
 
 pub spec fn Table.count_retained_in(self, cohort: Int, age: Int, choice: Choice) -> Int {
@@ -811,12 +851,32 @@ pub spec fn Table.count_finished_and_retained(self, age: Int) -> Int {
   @count_finished_and_retained_in(age, :all)
 }
 
+// A row is as long as it should be, and each of its figures is a fresh count.
+spec fn Table.is_row(self, row: Row, latest: Period, max_age: Age, choice: Choice) -> Bool {
+  row.size == @count_with_status_in(:new, row.cohort, choice)
+    and row.by_age.size == min(max_age, latest - row.cohort) + 1
+    and every age, cell in row.by_age { @is_cell(cell, row.cohort, age, choice) }
+}
+
+spec fn Table.is_cell(self, cell: Retention, cohort: Int, age: Int, choice: Choice) -> Bool {
+  cell.size == @count_with_status_in(:new, cohort, choice)
+    and cell.retained == @count_retained_in(cohort, age, choice)
+    and cell.is_finished == @has_ended(cohort + age)
+}
+
+// `@histories.values()`, in a form that a `proved require` can use (AGENTS.md).
+spec fn Table.all_histories(self) -> [History] {
+  claim identical(result, @histories.values())
+
+  @histories.entry_list().map(entry => entry.value)
+}
+
 // If a choice's totals have been added up, they're what counting its keys would give.
 spec fn Table.is_merged(self, merged: Totals?, choice: Choice) -> Bool {
   if merged is some(totals) {
     every figure: Figure {
       totals.get(figure)
-        == @histories.values().count(known => choice.has(known.segment) and known.counts_in(figure))
+        == @all_histories().count(known => choice.has(known.segment) and known.counts_in(figure))
     }
   } else {
     true

@@ -27,7 +27,9 @@ pub fn retention<K: Key + Copy + Owned>(
   age_count = count_ages(rows)
   var lines: List<List<Text>> = [heading("cohort", "size", age_count)]
   for row in rows {
-    lines.push([name_of(row.cohort), "{row.size}"] + row.by_age.map(percent))
+    var line: List<Text> = [name_of(row.cohort), "{row.size}"]
+    for cell in row.by_age { line.push(percent(cell)) }
+    lines.push(line)
   }
 
   if not rows.is_empty() {
@@ -137,7 +139,7 @@ fn averages<K: Key + Copy + Owned>(
 ) -> List<Text> {
   var line: List<Text> = [label, size]
   for average in activity.average_retentions(age_count, choice, latest) {
-    line.push(average.map(percent) else "-")
+    line.push(if average is some(cell) { percent(cell) } else { "-" })
   }
 
   line

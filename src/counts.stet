@@ -14,7 +14,11 @@ pub fn Counts.new() -> Counts<Label> {
   Counts { nonzero: Map() }
 }
 
-pub fn Counts.get(self, label: Label) -> Int { @nonzero.get(label) else 0 }
+pub fn Counts.look_up(self, label: Label) -> Int {
+  claim result == @get(label)
+
+  @nonzero.get(label) else 0
+}
 
 pub fn Counts.add(edit self, label: Label, change: Int) {
   proved require Int.min_value() <= @get(label) + change <= Int.max_value()
@@ -37,10 +41,7 @@ pub fn Counts.add(edit self, label: Label, change: Int) {
 }
 
 pub fn Counts.add_all(edit self, other: Counts<Label>) {
-  proved require every label: Label {
-    Int.min_value() <= @get(label) + other.get(label) <= Int.max_value()
-  }
-
+  proved require @is_within(1 << 61) and other.is_within(1 << 61)
   claim every label: Label { @get(label) == (old self).get(label) + other.get(label) }
 
   for label, count in other.nonzero {
@@ -53,6 +54,9 @@ pub fn Counts.add_all(edit self, other: Counts<Label>) {
   }
 }
 
+// What `look_up` gives, in a form that a `proved require` can use (AGENTS.md).
+pub spec fn Counts.get(self, label: Label) -> Int { @nonzero.get(label) else 0 }
+
 pub spec fn Counts.is_within(self, limit: Int) -> Bool {
   every label: Label { -limit <= @get(label) <= limit }
 }
@@ -62,6 +66,6 @@ test "a count that returns to 0 is dropped" {
   counts.add(7, 2)
   counts.add(8, 1)
   counts.add(7, -2)
-  expect counts.get(7) == 0 and counts.get(8) == 1
+  expect counts.look_up(7) == 0 and counts.look_up(8) == 1
   expect counts.nonzero.keys() == [8]
 }

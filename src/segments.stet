@@ -62,12 +62,18 @@ pub fn Segments.new() -> Segments {
   Segments {}
 }
 
-pub fn Segments.whole_table(self) -> read Totals {
+pub fn Segments.whole_totals(self) -> read Totals {
+  claim identical(result, @whole_table())
+
   if @whole is some(whole) { whole } else { @unnamed }
 }
 
 // Returns one segment's count.
-pub fn Segments.get(self, name: Str, figure: Figure) -> Int { @totals_of(name)?.get(figure) else 0 }
+pub fn Segments.look_up(self, name: Str, figure: Figure) -> Int {
+  claim result == @get(name, figure)
+
+  @totals_of(name)?.look_up(figure) else 0
+}
 
 fn Segments.totals_of(self, name: Str) -> read Totals? {
   if name == unnamed { @unnamed } else { @named.get(name) }
@@ -88,14 +94,14 @@ pub fn Segments.total(
 
   claim result == histories.count(known => choice.has(known.segment) and known.counts_in(figure))
 
-  :only(names) = choice else return @whole_table().get(figure)
+  :only(names) = choice else return @whole_totals().look_up(figure)
   var total = 0
   for name in names {
     invariant total == histories.count(
       known => names.has(known.segment) and not _rest.has(known.segment) and known.counts_in(figure)
     )
 
-    total += @get(name, figure)
+    total += @look_up(name, figure)
   }
 
   total
@@ -155,8 +161,8 @@ pub fn Segments.names(self) -> List<Text> {
     every i in 0..j { comes_before(result[i], result[j]) }
   }
 
-  var names = @named.keys().filter(name => @get(name, :keys) > 0).sorted()
-  if @get(unnamed, :keys) > 0 { names.push(unnamed) }
+  var names = @named.keys().filter(name => @look_up(name, :keys) > 0).sorted()
+  if @look_up(unnamed, :keys) > 0 { names.push(unnamed) }
   names
 }
 
@@ -194,7 +200,8 @@ pub fn Segments.add_key(edit self, period: Period, name: Str) -> History {
 
 // Adds an event to a history that's already counted.
 pub fn Segments.add_event(edit self, edit history: History, period: Period, name: Str) {
-  proved require @has_room() and @knows(history)
+  proved require @has_room()
+  proved require @knows(history)
   claim history.cohort == min(old history.cohort, period)
   claim if period < old history.cohort
       or (period == old history.cohort and comes_before(name, old history.segment)) {
@@ -240,7 +247,8 @@ pub fn Segments.add_event(edit self, edit history: History, period: Period, name
 
 // Counts a period that's about to be added to a history.
 fn Segments.add_period(edit self, history: History, period: Period) {
-  proved require @has_room() and @knows(history) and not history.was_active(period)
+  proved require @has_room()
+  proved require @knows(history) and not history.was_active(period)
   claim @knows_all_of(old self)
   claim every figure: Figure {
     @whole_table().get(figure) - (old self).whole_table().get(figure)
@@ -293,19 +301,34 @@ fn Segments.id_of(edit self, name: Str) -> SegmentId {
   u32(@named.position_or_insert(name, Totals.new()))
 }
 
+// What `whole_totals` and `look_up` give, in forms that a `proved require` can use (AGENTS.md).
+
+pub spec fn Segments.whole_table(self) -> Totals {
+  if @whole is some(whole) { whole } else { @unnamed }
+}
+
+pub spec fn Segments.get(self, name: Str, figure: Figure) -> Int {
+  if name == unnamed { @unnamed.get(figure) } else { @named.get(name)?.get(figure) else 0 }
+}
+
 // A history's id stands for its segment.
 pub spec fn Segments.knows(self, history: History) -> Bool {
   @is_id_of(history.segment_id, history.segment)
 }
 
 spec fn Segments.is_id_of(self, id: SegmentId, name: Str) -> Bool {
-  if id is some(at) { at < @named.size and @named.key_at(at) == name } else { name == unnamed }
+  if id is some(at) {
+    at < @named.size and @named.entry_list()[at].key == name
+  } else {
+    name == unnamed
+  }
 }
 
 // No id has changed its meaning.
 pub spec fn Segments.knows_all_of(self, earlier: Segments) -> Bool {
-  earlier.named.size <= @named.size
-    and every id in 0..earlier.named.size { @named.key_at(id) == earlier.named.key_at(id) }
+  earlier.named.size <= @named.size and every id in 0..earlier.named.size {
+    @named.entry_list()[id].key == earlier.named.entry_list()[id].key
+  }
 }
 
 // Every total is far from overflowing. A table has to prove this before each change.

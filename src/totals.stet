@@ -22,13 +22,15 @@ pub fn Totals.new() -> Totals {
   Totals {}
 }
 
-pub fn Totals.get(self, figure: Figure) -> Int {
+pub fn Totals.look_up(self, figure: Figure) -> Int {
+  claim result == @get(figure)
+
   match figure {
     :keys => @keys
-    :new(period) => @cohort_sizes.get(period)
-    :active(period) => @active.get(period)
-    :continuing(period) => @continuing.get(period)
-    :retained(cohort, age) => @retained.get((cohort, age))
+    :new(period) => @cohort_sizes.look_up(period)
+    :active(period) => @active.look_up(period)
+    :continuing(period) => @continuing.look_up(period)
+    :retained(cohort, age) => @retained.look_up((cohort, age))
   }
 }
 
@@ -161,6 +163,17 @@ fn Totals.count_in_cohort(edit self, history: History, cohort: Period, change: I
     }
 
     @retained.add((cohort, shift + age), change)
+  }
+}
+
+// What `look_up` gives, in a form that a `proved require` can use (AGENTS.md).
+pub spec fn Totals.get(self, figure: Figure) -> Int {
+  match figure {
+    :keys => @keys
+    :new(period) => @cohort_sizes.get(period)
+    :active(period) => @active.get(period)
+    :continuing(period) => @continuing.get(period)
+    :retained(cohort, age) => @retained.get((cohort, age))
   }
 }
 
