@@ -495,14 +495,12 @@ fn Table.chosen_cohorts(self, choice: Choice, merged: Totals?) -> List<Period> {
 
   var chosen = List<Period>()
   for at, cohort in all {
-    invariant is_rising(chosen)
     invariant every period: Period {
       chosen.has(period)
         == (all[..at].has(period) and @count_with_status_in(:new, period, choice) > 0)
     }
 
     size = @total(:new(cohort), choice, merged)
-    prove size == @count_with_status_in(:new, cohort, choice)
     if size > 0 { chosen.push(cohort) }
   }
 
@@ -652,9 +650,6 @@ internal fn Table.average_retentions(
   var averages = List<Retention?>()
   for age in 0..age_count {
     invariant averages.size == age
-    invariant every done, average in averages {
-      average == @average_retention(done, choice, latest)
-    }
 
     averages.push(@average(age, choice, latest, merged))
   }

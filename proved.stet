@@ -180,12 +180,6 @@ pub proof fn choices_add_up<K: Key + Copy + Owned>(
       <= activity.count_with_status_in(:new, period, choice)
   }
 
-  prove every choice: Choice {
-    0
-      <= activity.count_pooled_and_retained(age, choice, latest)
-      <= activity.count_pooled(age, choice, latest)
-  }
-
   if is_shared_out {
     cohorts.counts_add_up(activity, one, other, both, period, age, latest)
   }

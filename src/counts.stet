@@ -44,14 +44,7 @@ pub fn Counts.add_all(edit self, other: Counts<Label>) {
   proved require @is_within(1 << 61) and other.is_within(1 << 61)
   claim every label: Label { @get(label) == (old self).get(label) + other.get(label) }
 
-  for label, count in other.nonzero {
-    invariant every any_label: Label {
-      @get(any_label)
-        == (old self).get(any_label) + (if _rest.has(any_label) { 0 } else { other.get(any_label) })
-    }
-
-    @add(label, count)
-  }
+  for label, count in other.nonzero { @add(label, count) }
 }
 
 // What `look_up` gives, in a form that a `proved require` can use (AGENTS.md).

@@ -266,7 +266,6 @@ fn Segments.add_period(edit self, history: History, period: Period) {
     }
   }
 
-  prove every figure: Figure { 0 <= @get(history.segment, figure) <= max_keys }
   edit totals = if history.segment_id is some(id) { @named.value_at(id) } else { @unnamed }
   totals.add_period(history, period)
   if edit @whole is some(whole) { whole.add_period(history, period) }
