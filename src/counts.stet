@@ -44,7 +44,14 @@ pub fn Counts.add_all(edit self, other: Counts<Label>) {
   proved require @is_within(1 << 61) and other.is_within(1 << 61)
   claim every label: Label { @get(label) == (old self).get(label) + other.get(label) }
 
-  for label, count in other.nonzero { @add(label, count) }
+  for label, count in other.nonzero {
+    // Only a user's `claim never panics` needs this, so put it back if it's pruned.
+    invariant every seen: Label {
+      @get(seen) == (old self).get(seen) + (if _rest.has(seen) { 0 } else { other.get(seen) })
+    }
+
+    @add(label, count)
+  }
 }
 
 // What `look_up` gives, in a form that a `proved require` can use (AGENTS.md).
