@@ -130,7 +130,11 @@ pub fn Segments.merged(
   }
 
   :only(names) = choice else return none
-  if @entry_count(names) >= figure_count * F64(names.size) { return none }
+
+  // Merging reads each segment in order, whereas lookups go from one to another. With many segments
+  // that misses the cache, and a lookup was measured to cost as much as merging about 8 entries.
+  lookup_cost = F64(min(names.size, 8))
+  if @entry_count(names) >= figure_count * F64(names.size) * lookup_cost { return none }
 
   var merged = Totals.new()
   for name in names {
