@@ -1,3 +1,5 @@
+import ./tests/helpers { customers }
+
 fn week(period: Period) -> Text { "W{period}" }
 
 fn fleet() -> Table<Int> {
@@ -107,23 +109,6 @@ test "ties go to even in the rows and in the averages" {
   ]
 }
 
-fn customers() -> Table<Text> {
-  var activity = Table<Text>.new()
-  activity.record("ann", 1, "ads")
-  activity.record("ann", 2, "ads")
-  activity.record("ann", 3, "web")
-  activity.record("bob", 1, "ads")
-  activity.record("bob", 3)
-  activity.record("cy", 1, "web")
-  activity.record("cy", 2)
-  activity.record("dee", 2, "web")
-  activity.record("dee", 3, "web")
-  activity.record("eve", 2)
-  activity.record("eve", 3, "shop")
-  activity.finish_through(2)
-  activity
-}
-
 test "both reports count only the segments that were chosen" {
   choice = Choice.of([unnamed])
   expect retention(customers(), 12, week, choice).lines() == [
@@ -148,30 +133,6 @@ test "a comparison sets the segments' averages side by side" {
     "all         5  100.0%   66.7%      -",
   ]
   expect comparison(customers(), 0).lines()[0] == "segment  keys   age 0"
-}
-
-test "a segment that's named like a label is an ordinary one" {
-  var activity = Table<Int>.new()
-  for key, name in ["", "all", "all", "(none)", "(none)", "(none)"] {
-    activity.record(key, 1, name)
-  }
-
-  activity.record(each(1, 2), 2)
-  activity.finish_through(2)
-  expect comparison(activity, 1).lines() == [
-    `segment   keys   age 0  age 1`,
-    `"(none)"     3  100.0%   0.0%`,
-    `"all"        2  100.0%  50.0%`,
-    `(none)       1  100.0%   0.0%`,
-    `all          6  100.0%  16.7%`,
-  ]
-}
-
-test "a name can't add a line to a comparison" {
-  var activity = Table<Int>.new()
-  activity.record(1, 1, "a\nall")
-  expect comparison(activity, 0).lines()
-    == [`segment      keys  age 0`, `"a\u{a}all"     1      -`, `all             1      -`]
 }
 
 test "an empty table's comparison is just the heading" {

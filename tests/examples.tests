@@ -1,6 +1,6 @@
-import cohorts { Breakdown, Event, Period, Retention, Table }
+import cohorts { Breakdown, Event, Retention, Table }
 
-const last_period: Period = (1 << 62) - 1
+import ./helpers { last_period }
 
 //       1 2 3 4
 // ann   x x x

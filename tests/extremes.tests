@@ -2,10 +2,9 @@
 import cohorts { Age, Breakdown, Choice, CohortCount, Period, Table }
 import cohorts/report
 
-const last_period: Period = (1 << 62) - 1
-const edges: List<Period> = [-last_period, 1 - last_period, 0, last_period - 1, last_period]
+import ./helpers { last_period, number_of }
 
-fn number_of(period: Period) -> Text { "{period}" }
+const edges: List<Period> = [-last_period, 1 - last_period, 0, last_period - 1, last_period]
 
 test "a number from outside is accepted just as far as README.md says" {
   expect Period.of(each(last_period, -last_period)) is not none

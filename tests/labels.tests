@@ -28,6 +28,30 @@ test "names that would look alike are told apart" {
   }
 }
 
+test "a segment that's named like a label is an ordinary one" {
+  var activity = Table<Int>.new()
+  for key, name in ["", "all", "all", "(none)", "(none)", "(none)"] {
+    activity.record(key, 1, name)
+  }
+
+  activity.record(each(1, 2), 2)
+  activity.finish_through(2)
+  expect report.comparison(activity, 1).lines() == [
+    `segment   keys   age 0  age 1`,
+    `"(none)"     3  100.0%   0.0%`,
+    `"all"        2  100.0%  50.0%`,
+    `(none)       1  100.0%   0.0%`,
+    `all          6  100.0%  16.7%`,
+  ]
+}
+
+test "a name can't add a line to a comparison" {
+  var activity = Table<Int>.new()
+  activity.record(1, 1, "a\nall")
+  expect report.comparison(activity, 0).lines()
+    == [`segment      keys  age 0`, `"a\u{a}all"     1      -`, `all             1      -`]
+}
+
 // Returns what a reader sees before the first segment's figures.
 fn label_of(name: Str) -> Text {
   var activity = Table<Int>.new()

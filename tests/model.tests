@@ -1,8 +1,10 @@
 // Compares the package with a plain list of events, which is searched afresh for every answer.
 import cohorts {
-  Breakdown, Choice, CohortCount, Event, NamedEvent, Period, Retention, Row, Segment, Status, Table,
+  Breakdown, Choice, CohortCount, Event, NamedEvent, Retention, Row, Segment, Status, Table,
 }
 import cohorts/report
+
+import ./helpers { period_name }
 
 // The model numbers its four keys, and each test gives the table a real key for each number.
 type Device = Int where 0 <= it < 4
@@ -172,24 +174,22 @@ fn percent(cell: Retention) -> Text {
   "{mark}{(100.0 * F64(cell.retained) / F64(cell.size)).to_fixed(1)}%"
 }
 
-fn name_of(period: Period) -> Text { "P{period}" }
-
 fn single_spaced(text: Str) -> List<Text> {
   text.lines().map(line => line.words().list().join(" "))
 }
 
 fn expect_same_reports<K: Key + Copy + Owned>(activity: Table<K>, model: Model, choice: Choice) {
   for max_age in [0, 1, 3, 64] {
-    expect single_spaced(report.retention(activity, max_age, name_of, choice))
+    expect single_spaced(report.retention(activity, max_age, period_name, choice))
       == model.retention_report(max_age)
   }
 
   for count in 0..=devices.size {
-    expect single_spaced(report.retention(activity, 3, name_of, choice, count))
+    expect single_spaced(report.retention(activity, 3, period_name, choice, count))
       == model.retention_report(3, count)
   }
 
-  expect single_spaced(report.breakdown(activity, -3, 3, name_of, choice))[1..]
+  expect single_spaced(report.breakdown(activity, -3, 3, period_name, choice))[1..]
     == List.filled_by(7, at => model.breakdown_line(at - 3))
 }
 

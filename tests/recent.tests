@@ -1,37 +1,11 @@
 // Averages of only the latest cohorts.
-import cohorts { Age, Choice, CohortCount, Period, Retention, Table, all_cohorts }
+import cohorts { Choice, CohortCount, Retention, Table, all_cohorts }
 import cohorts/report
 
-const log: List<(Text, Text, List<Period>)> = [
-  ("ann", "ads", [1, 2, 3]),
-  ("bob", "web", [1, 3]),
-  ("cy", "ads", [2, 3, 4]),
-  ("dee", "web", [2]),
-  ("eve", "web", [2, 3]),
-  ("fay", "ads", [4, 5, 6]),
-  ("gus", "web", [4, 5]),
-  ("hal", "ads", [5, 6]),
-  ("ivy", "web", [5]),
-]
-
-// Its cohorts are 1, 2, 4 and 5.
-fn customers() -> Table<Text> {
-  var activity = Table<Text>.new()
-  for (key, segment, periods) in log {
-    for period in periods { activity.record(key, period, segment) }
-  }
-
-  activity.finish_through(5)
-  activity
-}
-
-fn pooled(activity: Table<Text>, age: Age, latest: CohortCount, choice: Choice = :all) -> Text {
-  average = activity.average_retention(age, choice, latest) else return "none"
-  "{average.retained} of {average.size}"
-}
+import ./helpers { four_cohorts, number_of, pooled }
 
 test "an average pools the latest cohorts that have finished its age" {
-  activity = customers()
+  activity = four_cohorts()
   expect pooled(activity, age: 1, latest: 0) == "none"
   expect pooled(activity, age: 1, latest: 1) == "2 of 2"
   expect pooled(activity, age: 1, latest: 2) == "4 of 5"
@@ -42,7 +16,7 @@ test "an average pools the latest cohorts that have finished its age" {
 }
 
 test "each age has its own latest cohorts" {
-  activity = customers()
+  activity = four_cohorts()
   expect pooled(activity, age: 0, latest: 1) == "2 of 2"
   expect pooled(activity, age: 2, latest: 1) == "1 of 3"
   expect pooled(activity, age: 4, latest: 1) == "0 of 2"
@@ -50,20 +24,20 @@ test "each age has its own latest cohorts" {
 }
 
 test "finishing a period brings in a later cohort" {
-  var activity = customers()
+  var activity = four_cohorts()
   activity.finish_through(6)
   expect pooled(activity, age: 1, latest: 2) == "3 of 4"
   expect pooled(activity, age: 2, latest: 1) == "1 of 2"
 }
 
 test "a cohort that a late event makes is counted" {
-  var activity = customers()
+  var activity = four_cohorts()
   activity.record("hal", 3)
   expect pooled(activity, age: 1, latest: 2) == "2 of 3"
 }
 
 test "a cohort that late events empty isn't counted" {
-  var activity = customers()
+  var activity = four_cohorts()
   activity.record("fay", 1)
   activity.record("gus", 1)
   expect pooled(activity, age: 1, latest: 1) == "2 of 3"
@@ -71,7 +45,7 @@ test "a cohort that late events empty isn't counted" {
 }
 
 test "a recent average counts only the segments that were chosen" {
-  activity = customers()
+  activity = four_cohorts()
   expect pooled(activity, age: 1, latest: 2, choice: Choice.of(["ads"])) == "2 of 2"
   expect pooled(activity, age: 1, latest: 2, choice: Choice.of(["web"])) == "2 of 3"
   expect pooled(activity, age: 1, latest: 2, choice: Choice.of(["ads", "web"])) == "4 of 5"
@@ -80,7 +54,7 @@ test "a recent average counts only the segments that were chosen" {
 
 // If web reached back to its own cohort 2 it would have 2 of 3, which is more than ads leaves over.
 test "the latest cohorts are the whole table's, so the segments' averages add up" {
-  var activity = customers()
+  var activity = four_cohorts()
   activity.record("jo", 3, "ads")
   activity.record("kit", 1, "shop")
   expect pooled(activity, age: 1, latest: 2, choice: Choice.of(["ads"])) == "1 of 2"
@@ -89,10 +63,8 @@ test "the latest cohorts are the whole table's, so the segments' averages add up
   expect pooled(activity, age: 1, latest: 2) == "2 of 3"
 }
 
-fn number_of(period: Period) -> Text { "{period}" }
-
 test "the retention report ends with the recent averages" {
-  expect report.retention(customers(), 2, number_of, latest: 2).lines() == [
+  expect report.retention(four_cohorts(), 2, number_of, latest: 2).lines() == [
     "cohort  size   age 0   age 1   age 2",
     "1          2  100.0%   50.0%  100.0%",
     "2          3  100.0%   66.7%   33.3%",
@@ -103,7 +75,7 @@ test "the retention report ends with the recent averages" {
 }
 
 fn last_line(latest: CohortCount) -> Text {
-  report.retention(customers(), 2, number_of, :all, latest).lines()[5].words().list().join(" ")
+  report.retention(four_cohorts(), 2, number_of, :all, latest).lines()[5].words().list().join(" ")
 }
 
 test "that line is labelled with the number given, however many cohorts it pools" {
@@ -113,7 +85,7 @@ test "that line is labelled with the number given, however many cohorts it pools
 }
 
 test "the largest number is the same as leaving it out" {
-  activity = customers()
+  activity = four_cohorts()
   expect all_cohorts == Int.max_value()
   expect last_line(all_cohorts) == "average 100.0% 71.4% 60.0%"
   expect activity.average_retention(1) is Retention { retained: 5, size: 7, .. }
@@ -121,7 +93,7 @@ test "the largest number is the same as leaving it out" {
 }
 
 test "the comparison shows recent averages, beside all of each segment's keys" {
-  expect report.comparison(customers(), 2, latest: 2).lines() == [
+  expect report.comparison(four_cohorts(), 2, latest: 2).lines() == [
     "segment  keys   age 0   age 1   age 2",
     "ads         4  100.0%  100.0%  100.0%",
     "web         5  100.0%   66.7%   33.3%",
@@ -131,6 +103,7 @@ test "the comparison shows recent averages, beside all of each segment's keys" {
 
 test "with no keys, each report is still just its heading" {
   expect report.retention(Table<Text>.new(), 2, number_of, latest: 2) == "cohort  size\n"
-  expect report.retention(customers(), 2, number_of, Choice.of([]), latest: 2) == "cohort  size\n"
+  expect report.retention(four_cohorts(), 2, number_of, Choice.of([]), latest: 2)
+    == "cohort  size\n"
   expect report.comparison(Table<Text>.new(), 2, latest: 2) == "segment  keys\n"
 }

@@ -1,25 +1,6 @@
-import cohorts { Breakdown, Choice, NamedEvent, Period, Retention, Table, unnamed }
+import cohorts { Choice, NamedEvent, Period, Retention, Table, unnamed }
 
-const log: List<(Text, Period, Text)> = [
-  ("ann", 1, "ads"),
-  ("bob", 1, "ads"),
-  ("cy", 1, "web"),
-  ("ann", 2, "ads"),
-  ("cy", 2, ""),
-  ("dee", 2, "web"),
-  ("eve", 2, ""),
-  ("ann", 3, "web"),
-  ("bob", 3, ""),
-  ("dee", 3, "web"),
-  ("eve", 3, "shop"),
-]
-
-fn table_of(events: [(Text, Period, Text)]) -> Table<Text> {
-  var activity = Table<Text>.new()
-  for (key, period, segment) in events { activity.record(key, period, segment) }
-  activity.finish_through(2)
-  activity
-}
+import ./helpers { counts, customer_log, customers, listed, table_of }
 
 fn batch_of(events: [(Text, Period, Text)]) -> Table<Text> {
   var activity = Table<Text>.new()
@@ -33,12 +14,6 @@ fn batch_of(events: [(Text, Period, Text)]) -> Table<Text> {
   activity
 }
 
-fn customers() -> Table<Text> { table_of(log) }
-
-fn listed(activity: Table<Text>) -> List<(Text, Int)> {
-  activity.segments().map(segment => (segment.name, segment.key_count))
-}
-
 // Each row as its cohort, its size and the keys retained, with a * for an unfinished cell.
 fn rows_of(activity: Table<Text>, names: [Text]) -> List<Text> {
   activity.rows(12, Choice.of(names)).map(row => {
@@ -47,12 +22,9 @@ fn rows_of(activity: Table<Text>, names: [Text]) -> List<Text> {
   })
 }
 
-fn counts(keys: Breakdown) -> List<Int> {
-  [keys.active, keys.new, keys.continuing, keys.returning, keys.lapsed]
-}
-
 test "a key is in the segment that its cohort's period names" {
-  activity = each(customers(), table_of(log.reversed()), batch_of(log), batch_of(log.reversed()))
+  log = each(customer_log, customer_log.reversed())
+  activity = each(table_of(log), batch_of(log))
   expect activity.segment_of("ann") == "ads" and activity.segment_of("bob") == "ads"
   expect activity.segment_of("cy") == "web" and activity.segment_of("dee") == "web"
   expect activity.segment_of("eve") == unnamed
