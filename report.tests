@@ -73,7 +73,7 @@ test "a year of days is shown whole, with counts in the thousands" {
   expect days[366] == ["W365", "1501", "1", "0", "1500", "1", "1500"]
 }
 
-test "with nothing to show, there's only a heading" {
+test "a report with nothing to show is only a heading" {
   expect retention(Table<Int>.new(), 9, week) == "cohort  size\n"
   expect breakdown(fleet(), 3, 2, week).lines().size == 1
 }

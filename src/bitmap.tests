@@ -18,7 +18,7 @@ test "positions on both sides of a word's edge are kept apart" {
 
 type NearPosition = Int where 0 <= it < 300
 
-test "it behaves like a Set" (positions: List<NearPosition>) {
+test "a bitmap behaves like a Set" (positions: List<NearPosition>) {
   var bitmap = Bitmap.new(), model = Set<Int>()
   for position in positions {
     bitmap.add(position)

@@ -35,7 +35,7 @@ test "a key can be active in any two periods, in either order" {
   }
 }
 
-test "such a key takes both periods along when it changes segment" {
+test "a key that's active in any two periods takes both along when it changes segment" {
   one = each(edges)
   other = each(edges)
   var activity = Table<Int>.new()

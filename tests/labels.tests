@@ -134,7 +134,7 @@ fn expect_clear_label(name: Str) {
 
 test "any name can be read back from its label" (name: Text) { expect_clear_label(name) }
 
-test "so can one that's made of what labels are made of" {
+test "a name made of quotes, escapes and reserved labels can be read back from its label" {
   some_pieces = pieces + [""]
   for first in some_pieces {
     for second in some_pieces {

@@ -269,21 +269,21 @@ fn take_steps<K: Key + Copy + Owned>(keys: [K], steps: [Step]) {
   expect_same_reports(activity, model, :all)
 }
 
-test "every answer agrees with a plain list of events" (steps: List<Step>) {
+test "with Int keys, every answer agrees with the model" (steps: List<Step>) {
   take_steps(devices, steps)
 }
 
-test "so it does with Text keys that nearly match" (steps: List<Step>) {
+test "with Text keys that nearly match, every answer agrees with the model" (steps: List<Step>) {
   take_steps<Text>(["", "ann", "Ann", "ann "], steps)
 }
 
-test "so it does with tuple keys that share their parts" (steps: List<Step>) {
+test "with tuple keys that share parts, every answer agrees with the model" (steps: List<Step>) {
   take_steps<(Int, Int)>([(1, 1), (1, 2), (2, 1), (2, 2)], steps)
 }
 
 data Account { team: Text, name: Text, seat: Int? = none }
 
-test "so it does with record keys that share their fields" (steps: List<Step>) {
+test "with record keys that share fields, every answer agrees with the model" (steps: List<Step>) {
   accounts = [
     Account { team: "a", name: "bc" },
     Account { team: "ab", name: "c" },
@@ -298,7 +298,7 @@ fn Model.record(edit self, key: Device, pick: Pick, name: Name) {
   @named.push((key, periods[pick], name))
 }
 
-test "so it does with segments, for any choice of them" (
+test "for any choice of segments, every answer agrees with the model" (
   steps: List<NamedStep>,
   picked: List<Name>,
 ) {

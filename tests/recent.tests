@@ -78,13 +78,13 @@ fn last_line(latest: CohortCount) -> Text {
   report.retention(four_cohorts(), 2, number_of, :all, latest).lines()[5].words().list().join(" ")
 }
 
-test "that line is labelled with the number given, however many cohorts it pools" {
+test "recent averages are labelled with the number given, however many cohorts they pool" {
   expect last_line(0) == "last 0 - - -"
   expect last_line(9) == "last 9 100.0% 71.4% 60.0%"
   expect last_line(Int.max_value() - 1) == "last 9223372036854775806 100.0% 71.4% 60.0%"
 }
 
-test "the largest number is the same as leaving it out" {
+test "the largest number of cohorts is the same as leaving `latest` out" {
   activity = four_cohorts()
   expect all_cohorts == Int.max_value()
   expect last_line(all_cohorts) == "average 100.0% 71.4% 60.0%"
@@ -101,7 +101,7 @@ test "the comparison shows recent averages, beside all of each segment's keys" {
   ]
 }
 
-test "with no keys, each report is still just its heading" {
+test "with no keys, a report of recent averages is just its heading" {
   expect report.retention(Table<Text>.new(), 2, number_of, latest: 2) == "cohort  size\n"
   expect report.retention(four_cohorts(), 2, number_of, Choice.of([]), latest: 2)
     == "cohort  size\n"

@@ -96,7 +96,7 @@ test "a late event decides its key's segment afresh" {
   expect counts(activity.breakdown(3, Choice.of(["web"]))) == [0, 0, 0, 0, 1]
 }
 
-test "so does a late event that names none" {
+test "a late event that names no segment leaves its key unnamed" {
   var activity = customers()
   activity.record("dee", 1)
   expect activity.segment_of("dee") == unnamed
@@ -175,7 +175,8 @@ test "a batch with many names for one key is quick, whichever way it runs" {
   expect activity.segment_of(1) == "00000" and activity.segments().size == 1
 }
 
-// So would this, if an answer visited the keys, or the segments that weren't chosen.
+// If an answer visited the keys, or segments that weren't chosen, this would take billions of
+// steps.
 test "answers are quick, however many keys and segments there are" {
   count = 50_000
   choice = Choice.of(["ads", unnamed])
