@@ -1,10 +1,7 @@
 #!/bin/sh
 # A program that passes an invalid number gets no answer: it's refused, or it stops.
 set -eu
-
-mkdir -p tmp
-work=$(mktemp -d tmp/invalid.XXXXXX)
-trap 'rm -rf "$work"' EXIT
+. test/common.sh
 
 # Runs a program that prints the call $1, with $2 in place of its N, and gives it the number $3.
 answer() {

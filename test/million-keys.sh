@@ -1,14 +1,11 @@
 #!/bin/sh
 # A million keys in 200 segments over 24 periods is ordinary use, so this runs that in a real build.
 set -eu
-
-mkdir -p tmp
-work=$(mktemp -d tmp/million.XXXXXX)
-trap 'rm -rf "$work"' EXIT
+. test/common.sh
 
 # A key is active in every period, or in every second, third or fourth, and all the keys of one
 # segment are alike. So the figures below were worked out by hand.
-cat > "$work/main.stet" <<'END'
+build_program <<'END'
 import cohorts { Choice, Table }
 import cohorts/report
 
@@ -42,10 +39,8 @@ fn main() {
   for at in [0, 1, 3, 202] { Console.print(recent[at]) }
 }
 END
-stet fmt "$work/main.stet" > /dev/null
-stet build "$work/main.stet" -o "$work/main" > /dev/null
-"$work/main" > "$work/printed"
-diff - "$work/printed" <<'END'
+
+expect_output <<'END'
 age 23 age 24
 100.0% 100.0% 100.0% -
 100.0% 0.0% 100.0% -

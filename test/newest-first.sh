@@ -2,12 +2,9 @@
 # When a log comes newest first and its names change daily, each key passes through a thousand
 # segments. The runtime stops the work here if it goes over its limit on memory.
 set -eu
+. test/common.sh
 
-mkdir -p tmp
-work=$(mktemp -d tmp/newest.XXXXXX)
-trap 'rm -rf "$work"' EXIT
-
-cat > "$work/main.stet" <<'END'
+build_program <<'END'
 import tasks
 
 import cohorts { Table }
@@ -36,10 +33,8 @@ fn main() {
   Console.print(tasks.isolated(limits: tasks.Limits { memory: 150_000_000 }, () => load(20)))
 }
 END
-stet fmt "$work/main.stet" > /dev/null
-stet build "$work/main.stet" -o "$work/main" > /dev/null
-"$work/main" > "$work/printed"
-diff - "$work/printed" <<'END'
+
+expect_output <<'END'
 100 keys, 20 segments, 20 of build 0 with [5] keys, 100 of 100
 22000 keys, 21900 segments, 20 of build 0 with [6] keys, 100 of 21980
 END

@@ -2,12 +2,9 @@
 # For a million keys in 1,000 segments, a retention report takes a few seconds at most, whatever is
 # chosen. The runtime stops one here that takes longer.
 set -eu
+. test/common.sh
 
-mkdir -p tmp
-work=$(mktemp -d tmp/wide.XXXXXX)
-trap 'rm -rf "$work"' EXIT
-
-cat > "$work/main.stet" <<'END'
+build_program <<'END'
 import codec
 import sha256
 import tasks
@@ -39,12 +36,9 @@ fn main() {
   }
 }
 END
-stet fmt "$work/main.stet" > /dev/null
-stet build "$work/main.stet" -o "$work/main" > /dev/null
-"$work/main" > "$work/printed"
 
 # The hashes are those of the reports made by looking up every figure in every chosen segment.
-diff - "$work/printed" <<'END'
+expect_output <<'END'
 998087 of 998087
 a2f4f7fb0c73ab2c1da6bff54076ee811df06c7d037159aab8911c69cb01d09f
 3926925cb23944cce75e66a70fa386ab6cc6a74eca3c19149d92c0444b72831e
