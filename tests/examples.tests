@@ -199,6 +199,14 @@ fn retained_by_row(activity: Table<Text>, max_age: Int) -> List<List<Int>> {
   activity.rows(max_age).map(row => row.by_age.map(cell => cell.retained))
 }
 
+test "empty batches leave a new table empty" {
+  var activity = Table<Text>.new()
+  activity.record_all([])
+  activity.record_all_named([])
+  expect activity.key_count() == 0 and activity.latest_period() is none
+  expect activity.cohorts().is_empty() and activity.segments().is_empty()
+}
+
 test "an empty table has no rows" {
   var activity = Table<Text>.new()
   expect activity.latest_period() is none and activity.rows(9).is_empty()

@@ -2,7 +2,7 @@
 import cohorts { Choice, CohortCount, Retention, Table, all_cohorts }
 import cohorts/report
 
-import ./helpers { four_cohorts, number_of, pooled }
+import ./helpers { four_cohorts, number_of, period_name, pooled }
 
 test "an average pools the latest cohorts that have finished its age" {
   activity = four_cohorts()
@@ -28,6 +28,17 @@ test "finishing a period brings in a later cohort" {
   activity.finish_through(6)
   expect pooled(activity, age: 1, latest: 2) == "3 of 4"
   expect pooled(activity, age: 2, latest: 1) == "1 of 2"
+}
+
+test "finishing too far ahead lowers the averages for good" {
+  var activity = four_cohorts()
+  expect pooled(activity, age: 2) == "3 of 5"
+
+  activity.finish_through(50)
+  activity.finish_through(5)
+  expect pooled(activity, age: 2) == "4 of 9"
+  expect pooled(activity, age: 2, latest: 2) == "1 of 4"
+  expect activity.latest_period() == 50
 }
 
 test "a cohort that a late event makes is counted" {
@@ -71,6 +82,16 @@ test "the retention report ends with the recent averages" {
     "4          2  100.0%  100.0%  *50.0%",
     "5          2  100.0%  *50.0%",
     "last 2        100.0%   80.0%   60.0%",
+  ]
+}
+
+test "a quiet segment has a recent average only where its cohort is among the table's latest" {
+  var activity = four_cohorts()
+  for period in [1, 2] { activity.record("jo", period, "shop") }
+  expect report.retention(activity, 2, period_name, Choice.of(["shop"]), latest: 2).lines() == [
+    "cohort  size   age 0   age 1  age 2",
+    "P1         1  100.0%  100.0%   0.0%",
+    "last 2             -       -   0.0%",
   ]
 }
 

@@ -1,6 +1,6 @@
-import cohorts { Choice, NamedEvent, Period, Retention, Table, unnamed }
+import cohorts { Choice, Event, NamedEvent, Period, Retention, Table, unnamed }
 
-import ./helpers { counts, customer_log, customers, listed, table_of }
+import ./helpers { counts, customer_log, customers, four_cohorts, listed, pooled, table_of }
 
 fn batch_of(events: [(Text, Period, Text)]) -> Table<Text> {
   var activity = Table<Text>.new()
@@ -103,6 +103,30 @@ test "a late event that names no segment leaves its key unnamed" {
   expect listed(activity) == [("ads", 2), ("web", 1), (unnamed, 2)]
 }
 
+test "a batch without names unnames only the keys that it moves to an earlier cohort" {
+  var activity = four_cohorts()
+  activity.record_all([
+    Event { key: "hal", period: 7 },
+    Event { key: "dee", period: 2 },
+    Event { key: "cy", period: 1 },
+  ])
+  expect activity.cohort_of("cy") == 1 and activity.segment_of("cy") == unnamed
+  expect activity.segment_of("hal") == "ads" and activity.segment_of("dee") == "web"
+  expect listed(activity) == [("ads", 3), ("web", 5), (unnamed, 1)]
+}
+
+test "an emptied segment starts afresh" {
+  var activity = four_cohorts()
+  for period in [3, 4] { activity.record("jo", period, "shop") }
+  activity.record("jo", 2, "ads")
+  expect listed(activity) == [("ads", 5), ("web", 5)]
+
+  activity.record("kit", 5, "shop")
+  shop = Choice.of(["shop"])
+  expect activity.key_count(shop) == 1 and activity.cohorts(shop) == [5]
+  expect counts(activity.breakdown(each(3, 4), shop)) == [0, 0, 0, 0, 0]
+}
+
 test "of the names in a cohort's period, the first wins, and the whole table stays the same" {
   var activity = customers()
   with_shop: List<(Text, Int)> = [("ads", 2), ("shop", 1), ("web", 2)]
@@ -151,6 +175,20 @@ test "names are compared exactly, by code point" {
   }
 }
 
+test "a copy of a table is a table of its own" {
+  original = four_cohorts()
+  var twin = copy original
+  twin.record("gus", 1, "shop")
+  expect twin.cohort_of("gus") == 1 and twin.segment_of("gus") == "shop"
+  expect twin.status_of("gus", 4) == :returning
+  expect pooled(twin, age: 1) == "4 of 7"
+
+  expect original.cohort_of("gus") == 4 and original.segment_of("gus") == "web"
+  expect original.status_of("gus", 4) == :new
+  expect pooled(original, age: 1) == "5 of 7"
+  expect listed(original) == [("ads", 4), ("web", 5)]
+}
+
 // A constant can't hold a Frozen, so this wouldn't build if keys shared their names that way.
 const built_in: Table<Text> = customers()
 
@@ -175,8 +213,7 @@ test "a batch with many names for one key is quick, whichever way it runs" {
   expect activity.segment_of(1) == "00000" and activity.segments().size == 1
 }
 
-// If an answer visited the keys, or segments that weren't chosen, this would take billions of
-// steps.
+// If an answer visited the keys, or unchosen segments, this would take billions of steps.
 test "answers are quick, however many keys and segments there are" {
   count = 50_000
   choice = Choice.of(["ads", unnamed])
