@@ -150,16 +150,6 @@ pub fn Table.record(edit self, key: K, period: Period, segment: Str = unnamed) {
   claim @last_finished == old @last_finished
 
   // An event in an unfinished period changes nothing that an average counts.
-  claim if not @has_ended(period) {
-    every age: Age {
-      every choice: Choice {
-        @count_finished_in(age, choice) == (old self).count_finished_in(age, choice)
-          and @count_finished_and_retained_in(age, choice)
-            == (old self).count_finished_and_retained_in(age, choice)
-      }
-    }
-  }
-
   claim if not @has_ended(period) { @keeps_finished_periods(old self) }
 
   if edit @histories.get(key) is some(known) {
@@ -836,16 +826,6 @@ pub spec fn Table.count_with_status(self, status: Status, period: Int) -> Int {
   @count_with_status_in(status, period, :all)
 }
 
-pub spec fn Table.count_retained(self, cohort: Int, age: Int) -> Int {
-  @count_retained_in(cohort, age, :all)
-}
-
-pub spec fn Table.count_finished(self, age: Int) -> Int { @count_finished_in(age, :all) }
-
-pub spec fn Table.count_finished_and_retained(self, age: Int) -> Int {
-  @count_finished_and_retained_in(age, :all)
-}
-
 // A row is as long as it should be, and each of its figures is a fresh count.
 spec fn Table.is_row(self, row: Row, latest: Period, max_age: Age, choice: Choice) -> Bool {
   row.size == @count_with_status_in(:new, row.cohort, choice)
@@ -909,6 +889,14 @@ pub spec fn Table.keeps_finished_periods(self, earlier: Table<K>) -> Bool {
         }
       } else {
         not @has_ended(known.cohort)
+      }
+    }
+    // This follows from the rest, but a caller's proof about an average can't work that out.
+    and every age: Age {
+      every choice: Choice {
+        @count_finished_in(age, choice) == earlier.count_finished_in(age, choice)
+          and @count_finished_and_retained_in(age, choice)
+            == earlier.count_finished_and_retained_in(age, choice)
       }
     }
 }

@@ -1,6 +1,7 @@
 #!/bin/sh
 # With a kind of key that the package has never seen, a user can release a program, and can prove
-# that their calls never panic. Run this from the package's folder.
+# that their calls never panic, and that an unfinished period changes no average. Run this from the
+# package's folder.
 #
 # A release checks the package's generic code again, so a change can pass the package's own proofs
 # and still stop every user's release.
@@ -20,6 +21,14 @@ import local/cohorts/report
 
 type Plan = free | paid(Int)
 data Account { id: u32, plan: Plan, tags: List<Text> }
+
+fn keeps_average(edit activity: Table<Account>, account: Account) -> Bool {
+  claim if not (old activity).is_finished(3) { result }
+
+  before = activity.average_retention(1)
+  activity.record(account, 3)
+  activity.average_retention(1) == before
+}
 
 fn main() {
   claim never panics
@@ -48,6 +57,7 @@ fn main() {
   Console.print(report.retention(activity, 1, period => "{period}", latest: 1))
   Console.print(report.comparison(activity, 1, latest: 1))
   Console.print("recent: {activity.average_retention(0, latest: 1)?.size else 0}")
+  Console.print("kept: {keeps_average(edit activity, paid)}")
 }
 END
 stet fmt
@@ -88,4 +98,5 @@ ads         1       -  100.0%
 all         2  100.0%  100.0%
 
 recent: 1
+kept: true
 END

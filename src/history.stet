@@ -148,9 +148,3 @@ pub spec fn History.would_count_in(self, figure: Figure, added: Int) -> Bool {
       cohort == min(@cohort, added) and (cohort + age == added or @was_active(cohort + age))
   }
 }
-
-// A key's cohort is the earliest period in which it was active.
-pub proof fn cohort_is_earliest(history: History, period: Int) {
-  claim history.was_active(history.cohort)
-  claim if history.was_active(period) { history.cohort <= period }
-}
