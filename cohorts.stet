@@ -10,8 +10,10 @@ pub module
 must not panic
 
 import ./src/bitmap { is_rising }
+import ./src/choices
 import ./src/history { Figure, History }
-import ./src/segments { Segments, comes_before, outranks }
+import ./src/naming { comes_before, outranks }
+import ./src/segments { Segments }
 import ./src/totals { Totals }
 
 // The number of a month, a week or any other step of time, where the next one is 1 greater. It's
@@ -33,7 +35,7 @@ pub type Status = history.Status
 pub data Event<K> { key: K, period: Period }
 
 // The name of the segment of keys that have no name, which is empty text.
-pub const unnamed: Str = segments.unnamed
+pub const unnamed: Str = naming.unnamed
 
 // An event that may name a segment. It's a type of its own so that a batch of plain Events stays
 // small, and so that callers' patterns on an Event still list all its fields.
@@ -41,7 +43,7 @@ pub data NamedEvent<K> { key: K, period: Period, segment: Text = unnamed }
 
 // The keys that an answer counts: `:all`, or those of some segments, as in
 // `Choice.of(["ads", unnamed])`. Finished periods and the latest are always the whole table's.
-pub type Choice = segments.Choice
+pub type Choice = choices.Choice
 
 // A segment that has keys, and how many.
 pub data Segment { name: Text, key_count: Int }

@@ -1,57 +1,19 @@
-// The running totals of each segment and of the whole table, and the rule for a key's segment.
+// The running totals of each segment and of the whole table.
 
+import ./choices { Choice }
 import ./history { Figure, History, Period, SegmentId }
+import ./naming { comes_before, outranks, unnamed }
 import ./totals { Totals, max_keys }
 
-// The name of the segment of keys that have no name.
-pub const unnamed = ""
-
-// Names are in order of code point, with the unnamed last. That's both the order in which segments
-// are listed, and the order in which names win.
-pub fn comes_before(name: Str, other: Str) -> Bool {
-  claim if name == unnamed {
-    not result
-  } else if other == unnamed {
-    result
-  } else {
-    result == (name < other)
-  }
-
-  name != unnamed and (other == unnamed or name < other)
-}
-
-// Of two events for one key, the earlier decides its segment, and in one period the first name
-// does.
-pub fn outranks(period: Period, name: Str, other_period: Period, other_name: Str) -> Bool {
-  period < other_period or (period == other_period and comes_before(name, other_name))
-}
-
-// The keys that an answer counts: the whole table's, or only those of some segments.
-pub type Choice = all | only(Set<Text>)
-
-// Chooses the segments with these names. Repeats, and segments with no keys, add nothing.
-pub fn Choice.of(names: [Text]) -> Choice {
-  claim every name: Text { result.has(name) == names.has(name) }
-
-  :only(Set.of(names))
-}
-
-pub spec fn Choice.has(self, name: Str) -> Bool {
-  match self {
-    :all => true
-    :only(names) => names.has(name)
-  }
-}
-
 pub type Segments {
-  unnamed: Totals = Totals.new(),
+  unnamed_totals: Totals = Totals.new(),
   // A history holds its segment's position here, so a segment stays even once its keys have left.
-  named: Map<Text, Totals> = Map(),
+  named_totals: Map<Text, Totals> = Map(),
   // Until a key is named, the unnamed are the whole table, and nothing is counted twice.
   whole: Totals? = none,
 }
-  claim not @named.has(unnamed)
-  claim @whole is not none or @named.is_empty()
+  claim not @named_totals.has(unnamed)
+  claim @whole is not none or @named_totals.is_empty()
 
 pub fn Segments.new() -> Segments {
   claim every figure: Figure { result.whole_table().get(figure) == 0 }
@@ -65,18 +27,25 @@ pub fn Segments.new() -> Segments {
 pub fn Segments.whole_totals(self) -> read Totals {
   claim identical(result, @whole_table())
 
-  if @whole is some(whole) { whole } else { @unnamed }
+  if @whole is some(whole) { whole } else { @unnamed_totals }
 }
 
 // Returns one segment's count.
 pub fn Segments.look_up(self, name: Str, figure: Figure) -> Int {
   claim result == @get(name, figure)
 
-  @totals_of(name)?.look_up(figure) else 0
+  @totals_by_name(name)?.look_up(figure) else 0
 }
 
-fn Segments.totals_of(self, name: Str) -> read Totals? {
-  if name == unnamed { @unnamed } else { @named.get(name) }
+fn Segments.totals_by_name(self, name: Str) -> read Totals? {
+  if name == unnamed { @unnamed_totals } else { @named_totals.get(name) }
+}
+
+// Returns the totals of a history's own segment.
+fn Segments.totals_of(self, history: History) -> edit Totals {
+  require history.segment_id is not some(id) or id < @named_totals.size
+
+  if history.segment_id is some(id) { @named_totals.value_at(id) } else { @unnamed_totals }
 }
 
 // Returns the chosen segments' counts, added up. `histories` are those that have been counted.
@@ -146,7 +115,7 @@ pub fn Segments.merged(
       )
     }
 
-    if @totals_of(name) is some(totals) { merged.add_all(totals) }
+    if @totals_by_name(name) is some(totals) { merged.add_all(totals) }
   }
 
   merged
@@ -154,7 +123,7 @@ pub fn Segments.merged(
 
 fn Segments.entry_count(self, names: Set<Text>) -> F64 {
   var count = 0.0
-  for name in names { count += F64(@totals_of(name)?.entry_count() else 0) }
+  for name in names { count += F64(@totals_by_name(name)?.entry_count() else 0) }
   count
 }
 
@@ -165,7 +134,7 @@ pub fn Segments.names(self) -> List<Text> {
     every i in 0..j { comes_before(result[i], result[j]) }
   }
 
-  var names = @named.keys().filter(name => @look_up(name, :keys) > 0).sorted()
+  var names = @named_totals.keys().filter(name => @look_up(name, :keys) > 0).sorted()
   if @look_up(unnamed, :keys) > 0 { names.push(unnamed) }
   names
 }
@@ -174,7 +143,7 @@ pub fn Segments.name_of(self, history: History) -> Str {
   proved require @knows(history)
   claim result == history.segment
 
-  if history.segment_id is some(id) { @named.key_at(id) } else { unnamed }
+  if history.segment_id is some(id) { @named_totals.key_at(id) } else { unnamed }
 }
 
 // Counts a key that hasn't been seen before, and returns its history.
@@ -196,8 +165,7 @@ pub fn Segments.add_key(edit self, period: Period, name: Str) -> History {
 
   var history = History.new(period)
   history.set_segment(@id_of(name), name)
-  edit totals = if history.segment_id is some(id) { @named.value_at(id) } else { @unnamed }
-  totals.add_key(history)
+  @totals_of(history).add_key(history)
   if edit @whole is some(whole) { whole.add_key(history) }
   history
 }
@@ -270,8 +238,7 @@ fn Segments.add_period(edit self, history: History, period: Period) {
     }
   }
 
-  edit totals = if history.segment_id is some(id) { @named.value_at(id) } else { @unnamed }
-  totals.add_period(history, period)
+  @totals_of(history).add_period(history, period)
   if edit @whole is some(whole) { whole.add_period(history, period) }
 }
 
@@ -287,8 +254,7 @@ fn Segments.count_history(edit self, history: History, change: Int) {
     }
   }
 
-  edit totals = if history.segment_id is some(id) { @named.value_at(id) } else { @unnamed }
-  totals.count_history(history, change)
+  @totals_of(history).count_history(history, change)
 }
 
 // Adds the segment if it's new.
@@ -300,18 +266,22 @@ fn Segments.id_of(edit self, name: Str) -> SegmentId {
   }
 
   if name == unnamed { return none }
-  if @whole is none { @whole = @unnamed }
-  u32(@named.position_or_insert(name, Totals.new()))
+  if @whole is none { @whole = @unnamed_totals }
+  u32(@named_totals.position_or_insert(name, Totals.new()))
 }
 
 // What `whole_totals` and `look_up` give, in forms that a `proved require` can use (AGENTS.md).
 
 pub spec fn Segments.whole_table(self) -> Totals {
-  if @whole is some(whole) { whole } else { @unnamed }
+  if @whole is some(whole) { whole } else { @unnamed_totals }
 }
 
 pub spec fn Segments.get(self, name: Str, figure: Figure) -> Int {
-  if name == unnamed { @unnamed.get(figure) } else { @named.get(name)?.get(figure) else 0 }
+  if name == unnamed {
+    @unnamed_totals.get(figure)
+  } else {
+    @named_totals.get(name)?.get(figure) else 0
+  }
 }
 
 // A history's id stands for its segment.
@@ -321,7 +291,7 @@ pub spec fn Segments.knows(self, history: History) -> Bool {
 
 spec fn Segments.is_id_of(self, id: SegmentId, name: Str) -> Bool {
   if id is some(at) {
-    at < @named.size and @named.entry_list()[at].key == name
+    at < @named_totals.size and @named_totals.entry_list()[at].key == name
   } else {
     name == unnamed
   }
@@ -329,8 +299,8 @@ spec fn Segments.is_id_of(self, id: SegmentId, name: Str) -> Bool {
 
 // No id has changed its meaning.
 pub spec fn Segments.knows_all_of(self, earlier: Segments) -> Bool {
-  earlier.named.size <= @named.size and every id in 0..earlier.named.size {
-    @named.entry_list()[id].key == earlier.named.entry_list()[id].key
+  earlier.named_totals.size <= @named_totals.size and every id in 0..earlier.named_totals.size {
+    @named_totals.entry_list()[id].key == earlier.named_totals.entry_list()[id].key
   }
 }
 
