@@ -94,11 +94,12 @@ pub type Table<K: Key + Copy + Owned> {
 }
   // Each running total is what counting the keys again would give.
   claim every figure: Figure {
-    @totals.whole_table().get(figure) == @histories.values().count(known => known.counts_in(figure))
+    @totals.spec_whole_totals().spec_look_up(figure)
+      == @histories.values().count(known => known.counts_in(figure))
   }
   claim every name: Text {
     every figure: Figure {
-      @totals.get(name, figure)
+      @totals.spec_look_up(name, figure)
         == @histories.values().count(known => known.counts_for(name, figure))
     }
   }
@@ -152,7 +153,7 @@ pub fn Table.record(edit self, key: K, period: Period, segment: Str = unnamed) {
   claim @last_finished == old @last_finished
 
   // An event in an unfinished period changes nothing that an average counts.
-  claim if not @has_ended(period) { @keeps_finished_periods(old self) }
+  claim if not @spec_is_finished(period) { @keeps_finished_periods(old self) }
 
   if edit @histories.get(key) is some(known) {
     @totals.add_event(edit known, period, segment)
@@ -322,13 +323,13 @@ pub fn Table.finish_through(edit self, period: Period) {
 }
 
 pub fn Table.is_finished(self, period: Int) -> Bool {
-  claim result == @has_ended(period)
+  claim result == @spec_is_finished(period)
 
   @last_finished is some(last) and period <= last
 }
 
-// This subtracts because `cohort + age` could overflow.
-fn Table.has_finished_age(self, cohort: Period, age: Age) -> Bool {
+// This is `is_finished(cohort + age)`, but it subtracts because that sum could overflow.
+fn Table.is_cell_finished(self, cohort: Period, age: Age) -> Bool {
   @last_finished is some(last) and age <= last - cohort
 }
 
@@ -336,15 +337,15 @@ fn Table.has_finished_age(self, cohort: Period, age: Age) -> Bool {
 pub fn Table.latest_period(self) -> Period? {
   claim if result is some(latest) { @count_active(latest) > 0 or @last_finished == latest }
   claim every period: Period {
-    if @count_active(period) > 0 or @has_ended(period) {
+    if @count_active(period) > 0 or @spec_is_finished(period) {
       result is some(latest) and period <= latest
     }
   }
 
   prove every period: Period {
-    @totals.whole_table().active.get(period) == @count_active(period)
+    @totals.spec_whole_totals().active.spec_look_up(period) == @count_active(period)
   } by {
-    prove @totals.whole_table().get(:active(period)) == @count_active(period)
+    prove @totals.spec_whole_totals().spec_look_up(:active(period)) == @count_active(period)
   }
 
   var periods = @totals.whole_totals().active.nonzero.keys()
@@ -432,7 +433,7 @@ pub fn Table.breakdown(self, period: Period, choice: Choice = :all) -> Breakdown
   claim result.continuing == @count_with_status_in(:continuing, period, choice)
   claim result.returning == @count_with_status_in(:returning, period, choice)
   claim result.lapsed == @count_with_status_in(:lapsed, period, choice)
-  claim result.is_finished == @has_ended(period)
+  claim result.is_finished == @spec_is_finished(period)
 
   // No active key is left out or counted twice, and none appears or vanishes unexplained.
   claim result.new + result.continuing + result.returning == result.active
@@ -475,9 +476,10 @@ fn Table.chosen_cohorts(self, choice: Choice, merged: Totals?) -> List<Period> {
   claim is_rising(result)
 
   prove every cohort: Period {
-    @totals.whole_table().cohort_sizes.get(cohort) >= @count_with_status_in(:new, cohort, choice)
+    @totals.spec_whole_totals().cohort_sizes.spec_look_up(cohort)
+      >= @count_with_status_in(:new, cohort, choice)
   } by {
-    prove @totals.whole_table().get(:new(cohort)) == @count_with_status(:new, cohort)
+    prove @totals.spec_whole_totals().spec_look_up(:new(cohort)) == @count_with_status(:new, cohort)
   }
 
   all = @totals.whole_totals().cohort_sizes.nonzero.keys().sorted()
@@ -508,7 +510,7 @@ pub fn Table.retention(self, cohort: Period, age: Age, choice: Choice = :all) ->
       and found.retained == @count_retained_in(cohort, age, choice)
   }
 
-  claim if result is some(found) { found.is_finished == @has_ended(cohort + age) }
+  claim if result is some(found) { found.is_finished == @spec_is_finished(cohort + age) }
 
   // Every cohort starts whole.
   claim if age == 0 and result is some(found) { found.retained == found.size }
@@ -529,7 +531,7 @@ fn Table.cell(
   proved require size == @count_with_status_in(:new, cohort, choice) > 0
   proved require @is_merged(merged, choice)
 
-  retention_of(@total(:retained(cohort, age), choice, merged), size, @has_finished_age(cohort, age))
+  retention_of(@total(:retained(cohort, age), choice, merged), size, @is_cell_finished(cohort, age))
 }
 
 // Returns the whole retention table, earliest cohort first. Each row runs to `latest_period`, or
@@ -670,16 +672,16 @@ fn Table.average(
   // Every key's cohort is among those that the loop visits.
   prove every known in @histories.values() { cohorts.has(known.cohort) } by {
     prove @count_with_status(:new, known.cohort) > 0
-    prove @totals.whole_table().get(:new(known.cohort)) > 0
+    prove @totals.spec_whole_totals().spec_look_up(:new(known.cohort)) > 0
   }
 
   left_out = if latest == all_cohorts { none } else { @last_left_out(age, latest) }
   prove every cohort, _ in cohorts {
     @pools(cohort, age, latest)
-      == (@has_ended(cohort + age) and not (left_out is some(last) and cohort <= last))
+      == (@spec_is_finished(cohort + age) and not (left_out is some(last) and cohort <= last))
   } by {
-    prove @totals.whole_table().get(:new(cohort)) == @count_with_status(:new, cohort)
-    prove @is_finished_cohort(cohort, age) == @has_ended(cohort + age)
+    prove @totals.spec_whole_totals().spec_look_up(:new(cohort)) == @count_with_status(:new, cohort)
+    prove @is_poolable(cohort, age) == @spec_is_finished(cohort + age)
   }
 
   var retained = 0, size = 0
@@ -697,7 +699,7 @@ fn Table.average(
     )
 
     prove 0 <= retained <= size <= @histories.size
-    if not @has_finished_age(cohort, age) { continue }
+    if not @is_cell_finished(cohort, age) { continue }
     if left_out is some(last) and cohort <= last { continue }
     add_keys(edit retained, @total(:retained(cohort, age), choice, merged))
     add_keys(edit size, @total(:new(cohort), choice, merged))
@@ -711,21 +713,21 @@ fn Table.average(
 fn Table.last_left_out(self, age: Age, count: CohortCount) -> Period? {
   claim if result is not none { count < @cohorts().size }
   claim every cohort: Period {
-    if @is_finished_cohort(cohort, age) {
+    if @is_poolable(cohort, age) {
       (result is some(last) and cohort <= last) == (@count_later_cohorts(cohort, age) >= count)
     }
   }
 
   all = @cohorts()
   prove is_rising(all)
-  finished = all.filter(cohort => @has_finished_age(cohort, age))
+  finished = all.filter(cohort => @is_cell_finished(cohort, age))
 
   // The list has just the finished cohorts, in order, so those after one are all its later ones.
-  prove every period: Period { finished.has(period) == @is_finished_cohort(period, age) }
+  prove every period: Period { finished.has(period) == @is_poolable(period, age) }
   prove every at, cohort in finished {
     @count_later_cohorts(cohort, age) == finished.size - 1 - at
   } by {
-    later_periods_follow(finished, at, later => @is_finished_cohort(later, age))
+    later_periods_follow(finished, at, later => @is_poolable(later, age))
   }
 
   finished.reversed().get(count)
@@ -783,7 +785,7 @@ pub spec fn Table.count_active_in(self, period: Int, choice: Choice) -> Int {
 }
 
 pub spec fn Table.count_with_status_in(self, status: Status, period: Int, choice: Choice) -> Int {
-  @all_histories().count(known => choice.has(known.segment) and known.has_status(status, period))
+  @spec_histories().count(known => choice.has(known.segment) and known.has_status(status, period))
 }
 
 pub spec fn Table.count_retained_in(self, cohort: Int, age: Int, choice: Choice) -> Int {
@@ -791,13 +793,14 @@ pub spec fn Table.count_retained_in(self, cohort: Int, age: Int, choice: Choice)
 }
 
 pub spec fn Table.count_finished_in(self, age: Int, choice: Choice) -> Int {
-  @histories.values().count(known => choice.has(known.segment) and @has_ended(known.cohort + age))
+  @histories.values()
+    .count(known => choice.has(known.segment) and @spec_is_finished(known.cohort + age))
 }
 
 pub spec fn Table.count_finished_and_retained_in(self, age: Int, choice: Choice) -> Int {
   @histories.values().count(
     known => choice.has(known.segment)
-      and @has_ended(known.cohort + age)
+      and @spec_is_finished(known.cohort + age)
       and known.was_active(known.cohort + age)
   )
 }
@@ -838,11 +841,12 @@ spec fn Table.is_row(self, row: Row, latest: Period, max_age: Age, choice: Choic
 spec fn Table.is_cell(self, cell: Retention, cohort: Int, age: Int, choice: Choice) -> Bool {
   cell.size == @count_with_status_in(:new, cohort, choice)
     and cell.retained == @count_retained_in(cohort, age, choice)
-    and cell.is_finished == @has_ended(cohort + age)
+    and cell.is_finished == @spec_is_finished(cohort + age)
 }
 
-// `@histories.values()`, in a form that a `proved require` can use (AGENTS.md).
-spec fn Table.all_histories(self) -> [History] {
+// `@histories.values()`, for what a `proved require` reaches. With `values()` there, the gate
+// passes, but users can't add a package that's built on this one (slow/package-on-top.sh).
+spec fn Table.spec_histories(self) -> [History] {
   claim identical(result, @histories.values())
 
   @histories.entry_list().map(entry => entry.value)
@@ -852,8 +856,8 @@ spec fn Table.all_histories(self) -> [History] {
 spec fn Table.is_merged(self, merged: Totals?, choice: Choice) -> Bool {
   if merged is some(totals) {
     every figure: Figure {
-      totals.get(figure)
-        == @all_histories().count(known => choice.has(known.segment) and known.counts_in(figure))
+      totals.spec_look_up(figure)
+        == @spec_histories().count(known => choice.has(known.segment) and known.counts_in(figure))
     }
   } else {
     true
@@ -862,7 +866,7 @@ spec fn Table.is_merged(self, merged: Totals?, choice: Choice) -> Bool {
 
 // An average pools a cohort that has finished its age, unless `latest` later ones have too.
 pub spec fn Table.pools(self, cohort: Int, age: Int, latest: CohortCount) -> Bool {
-  @has_ended(cohort + age) and @count_later_cohorts(cohort, age) < latest
+  @spec_is_finished(cohort + age) and @count_later_cohorts(cohort, age) < latest
 }
 
 // The whole table's cohorts that are later than this one, and have finished this age.
@@ -872,11 +876,12 @@ pub spec fn Table.count_later_cohorts(self, cohort: Int, age: Int) -> Int {
   claim result >= 0
   claim if cohort > -(1 << 62) { result < all_cohorts }
 
-  range_list(cohort + 1, 1 << 62).count(later => @is_finished_cohort(later, age))
+  range_list(cohort + 1, 1 << 62).count(later => @is_poolable(later, age))
 }
 
-pub spec fn Table.is_finished_cohort(self, period: Int, age: Int) -> Bool {
-  @count_with_status(:new, period) > 0 and @has_ended(period + age)
+// The period is one of the whole table's cohorts, and has finished this age.
+pub spec fn Table.is_poolable(self, period: Int, age: Int) -> Bool {
+  @count_with_status(:new, period) > 0 and @spec_is_finished(period + age)
 }
 
 // Whatever was recorded since `earlier`, each finished cohort has the same keys, with the same
@@ -885,12 +890,12 @@ pub spec fn Table.keeps_finished_periods(self, earlier: Table<K>) -> Bool {
   @last_finished == earlier.last_finished
     and earlier.histories.size <= @histories.size
     and every at, known in @histories.values() {
-      if earlier.histories.values().get(at) is some(was) and @has_ended(was.cohort) {
+      if earlier.histories.values().get(at) is some(was) and @spec_is_finished(was.cohort) {
         known.cohort == was.cohort and known.segment == was.segment and every period: Int {
-          if @has_ended(period) { known.was_active(period) == was.was_active(period) }
+          if @spec_is_finished(period) { known.was_active(period) == was.was_active(period) }
         }
       } else {
-        not @has_ended(known.cohort)
+        not @spec_is_finished(known.cohort)
       }
     }
     // This follows from the rest, but a caller's proof about an average can't work that out.
@@ -910,8 +915,9 @@ pub spec fn Table.is_no_worse(self, key: K, period: Period, name: Str) -> Bool {
       or (known.cohort == period and not comes_before(name, known.segment)))
 }
 
-// `is_finished`, for a number of any size.
-pub spec fn Table.has_ended(self, period: Int) -> Bool {
+// `is_finished`, for proofs only. It takes a number of any size, such as `cohort + age`, and a
+// `proved require` may reach it, which isn't so of ordinary code (see `spec_histories`).
+pub spec fn Table.spec_is_finished(self, period: Int) -> Bool {
   @last_finished is some(last) and period <= last
 }
 
@@ -985,7 +991,7 @@ internal proof fn pooled_counts_agree<K: Key + Copy + Owned>(
   spec now = activity.histories.values()
   spec before = earlier.histories.values()
   prove every period: Int {
-    activity.is_finished_cohort(period, age) == earlier.is_finished_cohort(period, age)
+    activity.is_poolable(period, age) == earlier.is_poolable(period, age)
   }
 
   // So the same cohorts are the latest in both tables.

@@ -9,21 +9,22 @@ pub type Counts<Label: Key + Plain> {
   claim every _, count in @nonzero { count != 0 }
 
 pub fn Counts.new() -> Counts<Label> {
-  claim every label: Label { result.get(label) == 0 }
+  claim every label: Label { result.spec_look_up(label) == 0 }
 
   Counts { nonzero: Map() }
 }
 
 pub fn Counts.look_up(self, label: Label) -> Int {
-  claim result == @get(label)
+  claim result == @spec_look_up(label)
 
   @nonzero.get(label) else 0
 }
 
 pub fn Counts.add(edit self, label: Label, change: Int) {
-  proved require Int.min_value() <= @get(label) + change <= Int.max_value()
+  proved require Int.min_value() <= @spec_look_up(label) + change <= Int.max_value()
   claim every other: Label {
-    @get(other) == (old self).get(other) + (if other == label { change } else { 0 })
+    @spec_look_up(other)
+      == (old self).spec_look_up(other) + (if other == label { change } else { 0 })
   }
 
   edit count = @nonzero.get_or_insert(label, 0)
@@ -42,23 +43,28 @@ pub fn Counts.add(edit self, label: Label, change: Int) {
 
 pub fn Counts.add_all(edit self, other: Counts<Label>) {
   proved require @is_within(1 << 61) and other.is_within(1 << 61)
-  claim every label: Label { @get(label) == (old self).get(label) + other.get(label) }
+  claim every label: Label {
+    @spec_look_up(label) == (old self).spec_look_up(label) + other.spec_look_up(label)
+  }
 
   for label, count in other.nonzero {
     // Only a user's `claim never panics` needs this, so put it back if it's pruned.
     invariant every seen: Label {
-      @get(seen) == (old self).get(seen) + (if _rest.has(seen) { 0 } else { other.get(seen) })
+      @spec_look_up(seen)
+        == (old self).spec_look_up(seen)
+          + (if _rest.has(seen) { 0 } else { other.spec_look_up(seen) })
     }
 
     @add(label, count)
   }
 }
 
-// What `look_up` gives, in a form that a `proved require` can use (AGENTS.md).
-pub spec fn Counts.get(self, label: Label) -> Int { @nonzero.get(label) else 0 }
+// `look_up`, for proofs only. Keep both: if a `proved require` reaches ordinary code, the gate
+// passes, but users can't add a package that's built on this one (slow/package-on-top.sh).
+pub spec fn Counts.spec_look_up(self, label: Label) -> Int { @nonzero.get(label) else 0 }
 
 pub spec fn Counts.is_within(self, limit: Int) -> Bool {
-  every label: Label { -limit <= @get(label) <= limit }
+  every label: Label { -limit <= @spec_look_up(label) <= limit }
 }
 
 test "a count that returns to 0 is dropped" {

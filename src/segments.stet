@@ -16,23 +16,23 @@ pub type Segments {
   claim @whole is not none or @named_totals.is_empty()
 
 pub fn Segments.new() -> Segments {
-  claim every figure: Figure { result.whole_table().get(figure) == 0 }
+  claim every figure: Figure { result.spec_whole_totals().spec_look_up(figure) == 0 }
   claim every name: Text {
-    every figure: Figure { result.get(name, figure) == 0 }
+    every figure: Figure { result.spec_look_up(name, figure) == 0 }
   }
 
   Segments {}
 }
 
 pub fn Segments.whole_totals(self) -> read Totals {
-  claim identical(result, @whole_table())
+  claim identical(result, @spec_whole_totals())
 
   if @whole is some(whole) { whole } else { @unnamed_totals }
 }
 
 // Returns one segment's count.
 pub fn Segments.look_up(self, name: Str, figure: Figure) -> Int {
-  claim result == @get(name, figure)
+  claim result == @spec_look_up(name, figure)
 
   @totals_by_name(name)?.look_up(figure) else 0
 }
@@ -56,9 +56,10 @@ pub fn Segments.total(
   histories: ProofOnly<List<History>>,
 ) -> Int {
   proved require histories.size <= max_keys
-  proved require @whole_table().get(figure) == histories.count(known => known.counts_in(figure))
+  proved require @spec_whole_totals().spec_look_up(figure)
+    == histories.count(known => known.counts_in(figure))
   proved require every name: Text {
-    @get(name, figure) == histories.count(known => known.counts_for(name, figure))
+    @spec_look_up(name, figure) == histories.count(known => known.counts_for(name, figure))
   }
 
   claim result == histories.count(known => choice.has(known.segment) and known.counts_in(figure))
@@ -87,13 +88,13 @@ pub fn Segments.merged(
   proved require histories.size <= max_keys
   proved require every name: Text {
     every figure: Figure {
-      @get(name, figure) == histories.count(known => known.counts_for(name, figure))
+      @spec_look_up(name, figure) == histories.count(known => known.counts_for(name, figure))
     }
   }
 
   claim if result is some(merged) {
     every figure: Figure {
-      merged.get(figure)
+      merged.spec_look_up(figure)
         == histories.count(known => choice.has(known.segment) and known.counts_in(figure))
     }
   }
@@ -108,7 +109,7 @@ pub fn Segments.merged(
   var merged = Totals.new()
   for name in names {
     invariant every figure: Figure {
-      merged.get(figure) == histories.count(
+      merged.spec_look_up(figure) == histories.count(
         known => names.has(known.segment)
           and not _rest.has(known.segment)
           and known.counts_in(figure)
@@ -129,7 +130,7 @@ fn Segments.entry_count(self, names: Set<Text>) -> F64 {
 
 // Returns the names of the segments that have keys, in order.
 pub fn Segments.names(self) -> List<Text> {
-  claim every name: Text { result.has(name) == (@get(name, :keys) > 0) }
+  claim every name: Text { result.has(name) == (@spec_look_up(name, :keys) > 0) }
   claim every j in 0..result.size {
     every i in 0..j { comes_before(result[i], result[j]) }
   }
@@ -153,13 +154,14 @@ pub fn Segments.add_key(edit self, period: Period, name: Str) -> History {
   claim every other: Int { result.was_active(other) == (other == period) }
   claim @knows(result) and @knows_all_of(old self)
   claim every figure: Figure {
-    @whole_table().get(figure)
-      == (old self).whole_table().get(figure) + Int(result.counts_in(figure))
+    @spec_whole_totals().spec_look_up(figure)
+      == (old self).spec_whole_totals().spec_look_up(figure) + Int(result.counts_in(figure))
   }
 
   claim every other: Text {
     every figure: Figure {
-      @get(other, figure) == (old self).get(other, figure) + Int(result.counts_for(other, figure))
+      @spec_look_up(other, figure)
+        == (old self).spec_look_up(other, figure) + Int(result.counts_for(other, figure))
     }
   }
 
@@ -172,6 +174,7 @@ pub fn Segments.add_key(edit self, period: Period, name: Str) -> History {
 
 // Adds an event to a history that's already counted.
 pub fn Segments.add_event(edit self, edit history: History, period: Period, name: Str) {
+  // Joining these with `and` would pass the gate, but fail slow/package-on-top.sh.
   proved require @has_room()
   proved require @knows(history)
   claim history.cohort == min(old history.cohort, period)
@@ -192,13 +195,13 @@ pub fn Segments.add_event(edit self, edit history: History, period: Period, name
   }
 
   claim every figure: Figure {
-    @whole_table().get(figure) - (old self).whole_table().get(figure)
+    @spec_whole_totals().spec_look_up(figure) - (old self).spec_whole_totals().spec_look_up(figure)
       == Int(history.counts_in(figure)) - Int((old history).counts_in(figure))
   }
 
   claim every other: Text {
     every figure: Figure {
-      @get(other, figure) - (old self).get(other, figure)
+      @spec_look_up(other, figure) - (old self).spec_look_up(other, figure)
         == Int(history.counts_for(other, figure)) - Int((old history).counts_for(other, figure))
     }
   }
@@ -219,17 +222,18 @@ pub fn Segments.add_event(edit self, edit history: History, period: Period, name
 
 // Counts a period that's about to be added to a history.
 fn Segments.add_period(edit self, history: History, period: Period) {
+  // These are on separate lines for the same reason as in `add_event`.
   proved require @has_room()
   proved require @knows(history) and not history.was_active(period)
   claim @knows_all_of(old self)
   claim every figure: Figure {
-    @whole_table().get(figure) - (old self).whole_table().get(figure)
+    @spec_whole_totals().spec_look_up(figure) - (old self).spec_whole_totals().spec_look_up(figure)
       == Int(history.would_count_in(figure, period)) - Int(history.counts_in(figure))
   }
 
   claim every name: Text {
     every figure: Figure {
-      @get(name, figure) - (old self).get(name, figure)
+      @spec_look_up(name, figure) - (old self).spec_look_up(name, figure)
         == if name == history.segment {
           Int(history.would_count_in(figure, period)) - Int(history.counts_in(figure))
         } else {
@@ -245,11 +249,14 @@ fn Segments.add_period(edit self, history: History, period: Period) {
 // Adds a key to its segment if `change` is 1, or takes it out if that's -1.
 fn Segments.count_history(edit self, history: History, change: Int) {
   proved require @knows(history) and @whole is not none and (change == 1 or change == -1)
-  proved require every figure: Figure { -1 <= @get(history.segment, figure) <= max_keys + 1 }
+  proved require every figure: Figure {
+    -1 <= @spec_look_up(history.segment, figure) <= max_keys + 1
+  }
+
   claim @knows_all_of(old self) and identical(@whole, old @whole)
   claim every name: Text {
     every figure: Figure {
-      @get(name, figure) - (old self).get(name, figure)
+      @spec_look_up(name, figure) - (old self).spec_look_up(name, figure)
         == if history.counts_for(name, figure) { change } else { 0 }
     }
   }
@@ -260,9 +267,11 @@ fn Segments.count_history(edit self, history: History, change: Int) {
 // Adds the segment if it's new.
 fn Segments.id_of(edit self, name: Str) -> SegmentId {
   claim @is_id_of(result, name) and @knows_all_of(old self)
-  claim identical(@whole_table(), (old self).whole_table())
+  claim identical(@spec_whole_totals(), (old self).spec_whole_totals())
   claim every other: Text {
-    every figure: Figure { @get(other, figure) == (old self).get(other, figure) }
+    every figure: Figure {
+      @spec_look_up(other, figure) == (old self).spec_look_up(other, figure)
+    }
   }
 
   if name == unnamed { return none }
@@ -270,17 +279,19 @@ fn Segments.id_of(edit self, name: Str) -> SegmentId {
   u32(@named_totals.position_or_insert(name, Totals.new()))
 }
 
-// What `whole_totals` and `look_up` give, in forms that a `proved require` can use (AGENTS.md).
+// The rest is for proofs only, and `proved require`s use it. If one of those reaches ordinary code,
+// the gate passes, but users can't add a package that's built on this one (slow/package-on-top.sh).
+// So the next two repeat `whole_totals` and `look_up`, and mustn't call them.
 
-pub spec fn Segments.whole_table(self) -> Totals {
+pub spec fn Segments.spec_whole_totals(self) -> Totals {
   if @whole is some(whole) { whole } else { @unnamed_totals }
 }
 
-pub spec fn Segments.get(self, name: Str, figure: Figure) -> Int {
+pub spec fn Segments.spec_look_up(self, name: Str, figure: Figure) -> Int {
   if name == unnamed {
-    @unnamed_totals.get(figure)
+    @unnamed_totals.spec_look_up(figure)
   } else {
-    @named_totals.get(name)?.get(figure) else 0
+    @named_totals.get(name)?.spec_look_up(figure) else 0
   }
 }
 
@@ -289,6 +300,8 @@ pub spec fn Segments.knows(self, history: History) -> Bool {
   @is_id_of(history.segment_id, history.segment)
 }
 
+// `key_at` would be shorter than `entry_list()`, but it counts as ordinary code, so it would stop
+// users from adding a package that's built on this one.
 spec fn Segments.is_id_of(self, id: SegmentId, name: Str) -> Bool {
   if id is some(at) {
     at < @named_totals.size and @named_totals.entry_list()[at].key == name
@@ -297,7 +310,7 @@ spec fn Segments.is_id_of(self, id: SegmentId, name: Str) -> Bool {
   }
 }
 
-// No id has changed its meaning.
+// No id has changed its meaning. This avoids `key_at`, as `is_id_of` does.
 pub spec fn Segments.knows_all_of(self, earlier: Segments) -> Bool {
   earlier.named_totals.size <= @named_totals.size and every id in 0..earlier.named_totals.size {
     @named_totals.entry_list()[id].key == earlier.named_totals.entry_list()[id].key
@@ -306,7 +319,8 @@ pub spec fn Segments.knows_all_of(self, earlier: Segments) -> Bool {
 
 // Every total is far from overflowing. A table has to prove this before each change.
 pub spec fn Segments.has_room(self) -> Bool {
-  (every figure: Figure { 0 <= @whole_table().get(figure) <= max_keys }) and every name: Text {
-    every figure: Figure { 0 <= @get(name, figure) <= max_keys }
-  }
+  (every figure: Figure { 0 <= @spec_whole_totals().spec_look_up(figure) <= max_keys })
+    and every name: Text {
+      every figure: Figure { 0 <= @spec_look_up(name, figure) <= max_keys }
+    }
 }

@@ -17,13 +17,13 @@ pub type Totals {
 }
 
 pub fn Totals.new() -> Totals {
-  claim every figure: Figure { result.get(figure) == 0 }
+  claim every figure: Figure { result.spec_look_up(figure) == 0 }
 
   Totals {}
 }
 
 pub fn Totals.look_up(self, figure: Figure) -> Int {
-  claim result == @get(figure)
+  claim result == @spec_look_up(figure)
 
   match figure {
     :keys => @keys
@@ -45,7 +45,9 @@ pub fn Totals.entry_count(self) -> Int {
 // Counts all the keys that `other` does.
 pub fn Totals.add_all(edit self, other: Totals) {
   proved require @has_room() and other.has_room()
-  claim every figure: Figure { @get(figure) == (old self).get(figure) + other.get(figure) }
+  claim every figure: Figure {
+    @spec_look_up(figure) == (old self).spec_look_up(figure) + other.spec_look_up(figure)
+  }
 
   proof each_count_has_room(self)
   proof each_count_has_room(other)
@@ -61,7 +63,7 @@ pub fn Totals.add_key(edit self, history: History) {
   proved require @has_room()
   proved require every period: Int { history.was_active(period) == (period == history.cohort) }
   claim every figure: Figure {
-    @get(figure) == (old self).get(figure) + Int(history.counts_in(figure))
+    @spec_look_up(figure) == (old self).spec_look_up(figure) + Int(history.counts_in(figure))
   }
 
   proof each_count_has_room(self)
@@ -75,7 +77,7 @@ pub fn Totals.add_key(edit self, history: History) {
 pub fn Totals.add_period(edit self, history: History, period: Period) {
   proved require @has_room() and not history.was_active(period)
   claim every figure: Figure {
-    @get(figure) - (old self).get(figure)
+    @spec_look_up(figure) - (old self).spec_look_up(figure)
       == Int(history.would_count_in(figure, period)) - Int(history.counts_in(figure))
   }
 
@@ -97,7 +99,8 @@ pub fn Totals.add_period(edit self, history: History, period: Period) {
 pub fn Totals.count_history(edit self, history: History, change: Int) {
   proved require @has_room() and (change == 1 or change == -1)
   claim every figure: Figure {
-    @get(figure) - (old self).get(figure) == if history.counts_in(figure) { change } else { 0 }
+    @spec_look_up(figure) - (old self).spec_look_up(figure)
+      == if history.counts_in(figure) { change } else { 0 }
   }
 
   proof each_count_has_room(self)
@@ -106,7 +109,7 @@ pub fn Totals.count_history(edit self, history: History, change: Int) {
   ages = history.active_ages()
   for at, age in ages {
     invariant every period: Period {
-      @active.get(period) - (old @active).get(period)
+      @active.spec_look_up(period) - (old @active).spec_look_up(period)
         == if period >= history.cohort and ages[..at].has(period - history.cohort) {
           change
         } else {
@@ -115,7 +118,7 @@ pub fn Totals.count_history(edit self, history: History, change: Int) {
     }
 
     invariant every period: Period {
-      @continuing.get(period) - (old @continuing).get(period)
+      @continuing.spec_look_up(period) - (old @continuing).spec_look_up(period)
         == if period >= history.cohort
             and ages[..at].has(period - history.cohort)
             and history.was_active(period - 1) {
@@ -137,12 +140,13 @@ fn Totals.count_in_cohort(edit self, history: History, cohort: Period, change: I
   proved require @cohort_sizes.is_within(max_keys + 2) and @retained.is_within(max_keys + 2)
   claim identical(self, Totals { ..old self, cohort_sizes: @cohort_sizes, retained: @retained })
   claim every row: Period {
-    @cohort_sizes.get(row) - (old @cohort_sizes).get(row) == if row == cohort { change } else { 0 }
+    @cohort_sizes.spec_look_up(row) - (old @cohort_sizes).spec_look_up(row)
+      == if row == cohort { change } else { 0 }
   }
 
   claim every row: Period {
     every age: Age {
-      @retained.get((row, age)) - (old @retained).get((row, age))
+      @retained.spec_look_up((row, age)) - (old @retained).spec_look_up((row, age))
         == if row == cohort and history.was_active(row + age) { change } else { 0 }
     }
   }
@@ -153,7 +157,7 @@ fn Totals.count_in_cohort(edit self, history: History, cohort: Period, change: I
   for at, age in ages {
     invariant every row: Period {
       every other: Age {
-        @retained.get((row, other)) - (old @retained).get((row, other))
+        @retained.spec_look_up((row, other)) - (old @retained).spec_look_up((row, other))
           == if row == cohort and other >= shift and ages[..at].has(other - shift) {
             change
           } else {
@@ -166,20 +170,21 @@ fn Totals.count_in_cohort(edit self, history: History, cohort: Period, change: I
   }
 }
 
-// What `look_up` gives, in a form that a `proved require` can use (AGENTS.md).
-pub spec fn Totals.get(self, figure: Figure) -> Int {
+// `look_up`, for proofs only. Keep both: if a `proved require` reaches ordinary code, the gate
+// passes, but users can't add a package that's built on this one (slow/package-on-top.sh).
+pub spec fn Totals.spec_look_up(self, figure: Figure) -> Int {
   match figure {
     :keys => @keys
-    :new(period) => @cohort_sizes.get(period)
-    :active(period) => @active.get(period)
-    :continuing(period) => @continuing.get(period)
-    :retained(cohort, age) => @retained.get((cohort, age))
+    :new(period) => @cohort_sizes.spec_look_up(period)
+    :active(period) => @active.spec_look_up(period)
+    :continuing(period) => @continuing.spec_look_up(period)
+    :retained(cohort, age) => @retained.spec_look_up((cohort, age))
   }
 }
 
 // Every total is far from overflowing, even in the middle of an event.
 pub spec fn Totals.has_room(self) -> Bool {
-  every figure: Figure { -1 <= @get(figure) <= max_keys + 1 }
+  every figure: Figure { -1 <= @spec_look_up(figure) <= max_keys + 1 }
 }
 
 proof fn each_count_has_room(totals: Totals) {
@@ -188,20 +193,22 @@ proof fn each_count_has_room(totals: Totals) {
   claim totals.cohort_sizes.is_within(max_keys + 1) and totals.active.is_within(max_keys + 1)
   claim totals.continuing.is_within(max_keys + 1) and totals.retained.is_within(max_keys + 1)
 
-  prove totals.keys == totals.get(:keys)
-  prove every period: Period { -1 <= totals.cohort_sizes.get(period) <= max_keys + 1 } by {
-    prove totals.cohort_sizes.get(period) == totals.get(:new(period))
+  prove totals.keys == totals.spec_look_up(:keys)
+  prove every period: Period {
+    -1 <= totals.cohort_sizes.spec_look_up(period) <= max_keys + 1
+  } by {
+    prove totals.cohort_sizes.spec_look_up(period) == totals.spec_look_up(:new(period))
   }
 
-  prove every period: Period { -1 <= totals.active.get(period) <= max_keys + 1 } by {
-    prove totals.active.get(period) == totals.get(:active(period))
+  prove every period: Period { -1 <= totals.active.spec_look_up(period) <= max_keys + 1 } by {
+    prove totals.active.spec_look_up(period) == totals.spec_look_up(:active(period))
   }
 
-  prove every period: Period { -1 <= totals.continuing.get(period) <= max_keys + 1 } by {
-    prove totals.continuing.get(period) == totals.get(:continuing(period))
+  prove every period: Period { -1 <= totals.continuing.spec_look_up(period) <= max_keys + 1 } by {
+    prove totals.continuing.spec_look_up(period) == totals.spec_look_up(:continuing(period))
   }
 
-  prove every cell: (Period, Age) { -1 <= totals.retained.get(cell) <= max_keys + 1 } by {
-    prove totals.retained.get(cell) == totals.get(:retained(cell.0, cell.1))
+  prove every cell: (Period, Age) { -1 <= totals.retained.spec_look_up(cell) <= max_keys + 1 } by {
+    prove totals.retained.spec_look_up(cell) == totals.spec_look_up(:retained(cell.0, cell.1))
   }
 }
