@@ -7,6 +7,8 @@
 
 pub module
 
+part src/table/specs, src/table/lemmas
+
 must not panic
 
 import ./src/bitmap { is_rising }
@@ -772,263 +774,4 @@ fn add_keys(edit total: Int, keys: Int) {
   proved require Int.min_value() <= total + keys <= Int.max_value()
 
   total += keys
-}
-
-// The claims above compare the totals with these counts, which look at every key.
-
-pub spec fn Table.count_in_segment(self, name: Str) -> Int {
-  @histories.values().count(known => known.segment == name)
-}
-
-pub spec fn Table.count_active_in(self, period: Int, choice: Choice) -> Int {
-  @histories.values().count(known => choice.has(known.segment) and known.was_active(period))
-}
-
-pub spec fn Table.count_with_status_in(self, status: Status, period: Int, choice: Choice) -> Int {
-  @spec_histories().count(known => choice.has(known.segment) and known.has_status(status, period))
-}
-
-pub spec fn Table.count_retained_in(self, cohort: Int, age: Int, choice: Choice) -> Int {
-  @histories.values().count(known => choice.has(known.segment) and known.is_retained(cohort, age))
-}
-
-pub spec fn Table.count_finished_in(self, age: Int, choice: Choice) -> Int {
-  @histories.values()
-    .count(known => choice.has(known.segment) and @spec_is_finished(known.cohort + age))
-}
-
-pub spec fn Table.count_finished_and_retained_in(self, age: Int, choice: Choice) -> Int {
-  @histories.values().count(
-    known => choice.has(known.segment)
-      and @spec_is_finished(known.cohort + age)
-      and known.was_active(known.cohort + age)
-  )
-}
-
-pub spec fn Table.count_pooled(self, age: Int, choice: Choice, latest: CohortCount) -> Int {
-  @histories.values()
-    .count(known => choice.has(known.segment) and @pools(known.cohort, age, latest))
-}
-
-pub spec fn Table.count_pooled_and_retained(
-  self,
-  age: Int,
-  choice: Choice,
-  latest: CohortCount,
-) -> Int {
-  @histories.values().count(
-    known => choice.has(known.segment)
-      and @pools(known.cohort, age, latest)
-      and known.was_active(known.cohort + age)
-  )
-}
-
-// The same counts for the whole table.
-
-pub spec fn Table.count_active(self, period: Int) -> Int { @count_active_in(period, :all) }
-
-pub spec fn Table.count_with_status(self, status: Status, period: Int) -> Int {
-  @count_with_status_in(status, period, :all)
-}
-
-// A row is as long as it should be, and each of its figures is a fresh count.
-spec fn Table.is_row(self, row: Row, latest: Period, max_age: Age, choice: Choice) -> Bool {
-  row.size == @count_with_status_in(:new, row.cohort, choice)
-    and row.by_age.size == min(max_age, latest - row.cohort) + 1
-    and every age, cell in row.by_age { @is_cell(cell, row.cohort, age, choice) }
-}
-
-spec fn Table.is_cell(self, cell: Retention, cohort: Int, age: Int, choice: Choice) -> Bool {
-  cell.size == @count_with_status_in(:new, cohort, choice)
-    and cell.retained == @count_retained_in(cohort, age, choice)
-    and cell.is_finished == @spec_is_finished(cohort + age)
-}
-
-// `@histories.values()`, for what a `proved require` reaches. With `values()` there, the gate
-// passes, but users can't add a package that's built on this one (slow/package-on-top.sh).
-spec fn Table.spec_histories(self) -> [History] {
-  claim identical(result, @histories.values())
-
-  @histories.entry_list().map(entry => entry.value)
-}
-
-// If a choice's totals have been added up, they're what counting its keys would give.
-spec fn Table.is_merged(self, merged: Totals?, choice: Choice) -> Bool {
-  if merged is some(totals) {
-    every figure: Figure {
-      totals.spec_look_up(figure)
-        == @spec_histories().count(known => choice.has(known.segment) and known.counts_in(figure))
-    }
-  } else {
-    true
-  }
-}
-
-// An average pools a cohort that has finished its age, unless `latest` later ones have too.
-pub spec fn Table.pools(self, cohort: Int, age: Int, latest: CohortCount) -> Bool {
-  @spec_is_finished(cohort + age) and @count_later_cohorts(cohort, age) < latest
-}
-
-// The whole table's cohorts that are later than this one, and have finished this age.
-pub spec fn Table.count_later_cohorts(self, cohort: Int, age: Int) -> Int {
-  opaque
-
-  claim result >= 0
-  claim if cohort > -(1 << 62) { result < all_cohorts }
-
-  range_list(cohort + 1, 1 << 62).count(later => @is_poolable(later, age))
-}
-
-// The period is one of the whole table's cohorts, and has finished this age.
-pub spec fn Table.is_poolable(self, period: Int, age: Int) -> Bool {
-  @count_with_status(:new, period) > 0 and @spec_is_finished(period + age)
-}
-
-// Whatever was recorded since `earlier`, each finished cohort has the same keys, with the same
-// segments and the same activity in finished periods.
-pub spec fn Table.keeps_finished_periods(self, earlier: Table<K>) -> Bool {
-  @last_finished == earlier.last_finished
-    and earlier.histories.size <= @histories.size
-    and every at, known in @histories.values() {
-      if earlier.histories.values().get(at) is some(was) and @spec_is_finished(was.cohort) {
-        known.cohort == was.cohort and known.segment == was.segment and every period: Int {
-          if @spec_is_finished(period) { known.was_active(period) == was.was_active(period) }
-        }
-      } else {
-        not @spec_is_finished(known.cohort)
-      }
-    }
-    // This follows from the rest, but a caller's proof about an average can't work that out.
-    and every age: Age {
-      every choice: Choice {
-        @count_finished_in(age, choice) == earlier.count_finished_in(age, choice)
-          and @count_finished_and_retained_in(age, choice)
-            == earlier.count_finished_and_retained_in(age, choice)
-      }
-    }
-}
-
-// A key's cohort is before this period, or is this period and its segment isn't after this name.
-pub spec fn Table.is_no_worse(self, key: K, period: Period, name: Str) -> Bool {
-  @histories.get(key) is some(known)
-    and (known.cohort < period
-      or (known.cohort == period and not comes_before(name, known.segment)))
-}
-
-// `is_finished`, for proofs only. It takes a number of any size, such as `cohort + age`, and a
-// `proved require` may reach it, which isn't so of ordinary code (see `spec_histories`).
-pub spec fn Table.spec_is_finished(self, period: Int) -> Bool {
-  @last_finished is some(last) and period <= last
-}
-
-// The part of proved.stet's `choices_add_up` that has to look at the keys.
-internal proof fn counts_add_up<K: Key + Copy + Owned>(
-  activity: Table<K>,
-  one: Choice,
-  other: Choice,
-  both: Choice,
-  period: Period,
-  age: Age,
-  latest: CohortCount,
-) {
-  require every name: Text {
-    if activity.count_in_segment(name) > 0 {
-      Int(one.has(name)) + Int(other.has(name)) == Int(both.has(name))
-    }
-  }
-
-  claim activity.key_count(one) + activity.key_count(other) == activity.key_count(both)
-  claim activity.count_active_in(period, one) + activity.count_active_in(period, other)
-    == activity.count_active_in(period, both)
-  claim every status: Status {
-    activity.count_with_status_in(status, period, one)
-        + activity.count_with_status_in(status, period, other)
-      == activity.count_with_status_in(status, period, both)
-  }
-
-  claim activity.count_retained_in(period, age, one)
-      + activity.count_retained_in(period, age, other)
-    == activity.count_retained_in(period, age, both)
-  claim activity.count_pooled(age, one, latest) + activity.count_pooled(age, other, latest)
-    == activity.count_pooled(age, both, latest)
-  claim activity.count_pooled_and_retained(age, one, latest)
-      + activity.count_pooled_and_retained(age, other, latest)
-    == activity.count_pooled_and_retained(age, both, latest)
-
-  prove every known in activity.histories.values() {
-    Int(one.has(known.segment)) + Int(other.has(known.segment)) == Int(both.has(known.segment))
-  }
-}
-
-// In a rising list, the periods that are later than one are just those that follow it.
-proof fn later_periods_follow(periods: [Period], at: Int, is_listed: fn(Int) -> Bool) {
-  require is_rising(periods) and 0 <= at < periods.size
-  require every period: Period { is_listed(period) == periods.has(period) }
-  decreases periods.size - at
-  claim range_list(periods[at] + 1, 1 << 62).count(is_listed) == periods.size - 1 - at
-
-  if periods.get(at + 1) is some(next) {
-    later_periods_follow(periods, at + 1, is_listed)
-    range_list_join(periods[at] + 1, next + 1, 1 << 62)
-    prove range_list(periods[at] + 1, next).count(is_listed) == 0
-    prove range_list(periods[at] + 1, next + 1).count(is_listed) == 1
-  }
-}
-
-// The part of proved.stet's `unfinished_event_keeps_averages` that has to look at the keys.
-internal proof fn pooled_counts_agree<K: Key + Copy + Owned>(
-  activity: Table<K>,
-  earlier: Table<K>,
-  age: Age,
-  choice: Choice,
-  latest: CohortCount,
-) {
-  require activity.keeps_finished_periods(earlier)
-  claim activity.count_pooled(age, choice, latest) == earlier.count_pooled(age, choice, latest)
-  claim activity.count_pooled_and_retained(age, choice, latest)
-    == earlier.count_pooled_and_retained(age, choice, latest)
-
-  spec now = activity.histories.values()
-  spec before = earlier.histories.values()
-  prove every period: Int {
-    activity.is_poolable(period, age) == earlier.is_poolable(period, age)
-  }
-
-  // So the same cohorts are the latest in both tables.
-  prove every cohort: Period {
-    activity.count_later_cohorts(cohort, age) == earlier.count_later_cohorts(cohort, age)
-  }
-
-  counts_agree(
-    now,
-    before,
-    known => choice.has(known.segment) and activity.pools(known.cohort, age, latest),
-    known => choice.has(known.segment) and earlier.pools(known.cohort, age, latest),
-  )
-  counts_agree(
-    now,
-    before,
-    known => choice.has(known.segment)
-      and activity.pools(known.cohort, age, latest)
-      and known.was_active(known.cohort + age),
-    known => choice.has(known.segment)
-      and earlier.pools(known.cohort, age, latest)
-      and known.was_active(known.cohort + age),
-  )
-}
-
-proof fn counts_agree(
-  now: [History],
-  before: [History],
-  counts: fn(History) -> Bool,
-  counted: fn(History) -> Bool,
-) {
-  require before.size <= now.size
-  require every at, known in now { counts(known) == (at < before.size and counted(before[at])) }
-  decreases now.size
-  claim now.count(counts) == before.count(counted)
-
-  if now.size > 0 {
-    counts_agree(now[..now.size - 1], before[..min(before.size, now.size - 1)], counts, counted)
-  }
 }
