@@ -7,6 +7,9 @@
 
 pub module
 
+// This file has the calls and what they claim. The parts have their workings, and the definitions
+// and lemmas behind the claims.
+part src/table/batches, src/table/rows, src/table/averages, src/table/arithmetic
 part src/table/specs, src/table/lemmas
 
 must not panic
@@ -291,27 +294,6 @@ pub fn Table.record_all_named(edit self, events: [NamedEvent<K>]) {
   prove every key: K { @segment_of(key) == decided.segment_of(key) }
 }
 
-// Returns each key's earliest event, and of several, the one whose name wins.
-fn first_events<K: Key + Copy + Owned>(events: [NamedEvent<K>]) -> Map<K, NamedEvent<K>> {
-  claim every key, first in result { first.key == key and events.has(first) }
-  claim every event in events {
-    result.get(event.key) is some(first)
-      and not outranks(event.period, event.segment, first.period, first.segment)
-  }
-
-  var firsts = Map<K, NamedEvent<K>>()
-  for event in events {
-    if firsts.get(event.key) is some(first)
-        and not outranks(event.period, event.segment, first.period, first.segment) {
-      continue
-    }
-
-    firsts.set(event.key, event)
-  }
-
-  firsts
-}
-
 // Marks this period and all earlier ones as finished, which lets them into the averages. They still
 // take events that arrive late.
 pub fn Table.finish_through(edit self, period: Period) {
@@ -328,11 +310,6 @@ pub fn Table.is_finished(self, period: Int) -> Bool {
   claim result == @spec_is_finished(period)
 
   @last_finished is some(last) and period <= last
-}
-
-// This is `is_finished(cohort + age)`, but it subtracts because that sum could overflow.
-fn Table.is_cell_finished(self, cohort: Period, age: Age) -> Bool {
-  @last_finished is some(last) and age <= last - cohort
 }
 
 // Returns the latest period that has an event or is finished, if there is one.
@@ -361,23 +338,6 @@ pub fn Table.key_count(self, choice: Choice = :all) -> Int {
     .count(known => choice.has(known.segment) and known.was_active(known.cohort))
 
   @total(:keys, choice)
-}
-
-fn Table.total(self, figure: Figure, choice: Choice, merged: Totals? = none) -> Int {
-  proved require @is_merged(merged, choice)
-  claim result
-    == @histories.values().count(known => choice.has(known.segment) and known.counts_in(figure))
-
-  if merged is some(totals) { return totals.look_up(figure) }
-  @totals.total(figure, choice, proof_only(@histories.values()))
-}
-
-// Adds up the chosen segments once, if that would speed up reading every cohort at this many ages.
-fn Table.merged(self, choice: Choice, age_count: F64) -> Totals? {
-  claim @is_merged(result, choice)
-
-  cohort_count = F64(@totals.whole_totals().cohort_sizes.nonzero.size)
-  @totals.merged(choice, cohort_count * age_count, proof_only(@histories.values()))
 }
 
 pub fn Table.was_active(self, key: K, period: Period) -> Bool {
@@ -469,40 +429,6 @@ pub fn Table.cohorts(self, choice: Choice = :all) -> List<Period> {
   @chosen_cohorts(choice, none)
 }
 
-fn Table.chosen_cohorts(self, choice: Choice, merged: Totals?) -> List<Period> {
-  proved require @is_merged(merged, choice)
-  claim every cohort: Period {
-    result.has(cohort) == (@count_with_status_in(:new, cohort, choice) > 0)
-  }
-
-  claim is_rising(result)
-
-  prove every cohort: Period {
-    @totals.spec_whole_totals().cohort_sizes.spec_look_up(cohort)
-      >= @count_with_status_in(:new, cohort, choice)
-  } by {
-    prove @totals.spec_whole_totals().spec_look_up(:new(cohort)) == @count_with_status(:new, cohort)
-  }
-
-  all = @totals.whole_totals().cohort_sizes.nonzero.keys().sorted()
-  prove every j in 0..all.size {
-    every i in 0..j { all[i] < all[j] }
-  }
-
-  var chosen = List<Period>()
-  for at, cohort in all {
-    invariant every period: Period {
-      chosen.has(period)
-        == (all[..at].has(period) and @count_with_status_in(:new, period, choice) > 0)
-    }
-
-    size = @total(:new(cohort), choice, merged)
-    if size > 0 { chosen.push(cohort) }
-  }
-
-  chosen
-}
-
 // Returns none if the cohort has no keys.
 pub fn Table.retention(self, cohort: Period, age: Age, choice: Choice = :all) -> Retention? {
   claim never panics
@@ -520,20 +446,6 @@ pub fn Table.retention(self, cohort: Period, age: Age, choice: Choice = :all) ->
   size = @total(:new(cohort), choice)
   if size == 0 { return none }
   @cell(cohort, size, age, choice, none)
-}
-
-fn Table.cell(
-  self,
-  cohort: Period,
-  size: Int,
-  age: Age,
-  choice: Choice,
-  merged: Totals?,
-) -> Retention {
-  proved require size == @count_with_status_in(:new, cohort, choice) > 0
-  proved require @is_merged(merged, choice)
-
-  retention_of(@total(:retained(cohort, age), choice, merged), size, @is_cell_finished(cohort, age))
 }
 
 // Returns the whole retention table, earliest cohort first. Each row runs to `latest_period`, or
@@ -575,32 +487,6 @@ pub fn Table.rows(self, max_age: Age, choice: Choice = :all) -> List<Row> {
   rows
 }
 
-fn Table.row(
-  self,
-  cohort: Period,
-  latest: Period,
-  max_age: Age,
-  choice: Choice,
-  merged: Totals?,
-) -> Row {
-  proved require @is_merged(merged, choice)
-  proved require cohort <= latest and @count_with_status_in(:new, cohort, choice) > 0
-  claim result.cohort == cohort and @is_row(result, latest, max_age, choice)
-
-  size = @total(:new(cohort), choice, merged)
-  length = row_length(cohort, latest, max_age)
-  var by_age = List<Retention>()
-  by_age.reserve(length)
-  for age in 0..length {
-    invariant by_age.size == age
-    invariant every done, cell in by_age { @is_cell(cell, cohort, done, choice) }
-
-    by_age.push(@cell(cohort, size, age, choice, merged))
-  }
-
-  Row { cohort, size, by_age }
-}
-
 // Pools the cohorts that have finished this age, or only the `latest` so many of them, so that each
 // key weighs the same. Those are the whole table's latest, whatever is chosen, so that segments'
 // averages add up to the table's. Returns none if there are no keys to pool.
@@ -629,149 +515,4 @@ pub fn Table.average_retention(
   claim if latest == 0 { result is none }
 
   @average(age, choice, latest, none)
-}
-
-// Returns the averages at the first `age_count` ages, without visiting each chosen segment for
-// each.
-internal fn Table.average_retentions(
-  self,
-  age_count: Size,
-  choice: Choice,
-  latest: CohortCount,
-) -> List<Retention?> {
-  claim result.size == age_count
-  claim every age, average in result { average == @average_retention(age, choice, latest) }
-
-  merged = @merged(choice, F64(age_count))
-  var averages = List<Retention?>()
-  for age in 0..age_count {
-    invariant averages.size == age
-
-    averages.push(@average(age, choice, latest, merged))
-  }
-
-  averages
-}
-
-fn Table.average(
-  self,
-  age: Age,
-  choice: Choice,
-  latest: CohortCount,
-  merged: Totals?,
-) -> Retention? {
-  proved require @is_merged(merged, choice)
-  claim (result?.size else 0) == @count_pooled(age, choice, latest)
-  claim (result?.retained else 0) == @count_pooled_and_retained(age, choice, latest)
-  claim if result is some(average) { average.is_finished }
-  claim if latest == all_cohorts or latest >= @cohorts().size {
-    (result?.size else 0) == @count_finished_in(age, choice)
-      and (result?.retained else 0) == @count_finished_and_retained_in(age, choice)
-  }
-
-  cohorts = @totals.whole_totals().cohort_sizes.nonzero
-
-  // Every key's cohort is among those that the loop visits.
-  prove every known in @histories.values() { cohorts.has(known.cohort) } by {
-    prove @count_with_status(:new, known.cohort) > 0
-    prove @totals.spec_whole_totals().spec_look_up(:new(known.cohort)) > 0
-  }
-
-  left_out = if latest == all_cohorts { none } else { @last_left_out(age, latest) }
-  prove every cohort, _ in cohorts {
-    @pools(cohort, age, latest)
-      == (@spec_is_finished(cohort + age) and not (left_out is some(last) and cohort <= last))
-  } by {
-    prove @totals.spec_whole_totals().spec_look_up(:new(cohort)) == @count_with_status(:new, cohort)
-    prove @is_poolable(cohort, age) == @spec_is_finished(cohort + age)
-  }
-
-  var retained = 0, size = 0
-  for cohort, _ in cohorts {
-    invariant size == @histories.values().count(
-      known => choice.has(known.segment)
-        and not _rest.has(known.cohort)
-        and @pools(known.cohort, age, latest)
-    )
-    invariant retained == @histories.values().count(
-      known => choice.has(known.segment)
-        and not _rest.has(known.cohort)
-        and @pools(known.cohort, age, latest)
-        and known.was_active(known.cohort + age)
-    )
-
-    prove 0 <= retained <= size <= @histories.size
-    if not @is_cell_finished(cohort, age) { continue }
-    if left_out is some(last) and cohort <= last { continue }
-    add_keys(edit retained, @total(:retained(cohort, age), choice, merged))
-    add_keys(edit size, @total(:new(cohort), choice, merged))
-  }
-
-  if size == 0 { return none }
-  retention_of(retained, size, is_finished: true)
-}
-
-// Returns the cohort just before the latest `count` that have finished this age, if there is one.
-fn Table.last_left_out(self, age: Age, count: CohortCount) -> Period? {
-  claim if result is not none { count < @cohorts().size }
-  claim every cohort: Period {
-    if @is_poolable(cohort, age) {
-      (result is some(last) and cohort <= last) == (@count_later_cohorts(cohort, age) >= count)
-    }
-  }
-
-  all = @cohorts()
-  prove is_rising(all)
-  finished = all.filter(cohort => @is_cell_finished(cohort, age))
-
-  // The list has just the finished cohorts, in order, so those after one are all its later ones.
-  prove every period: Period { finished.has(period) == @is_poolable(period, age) }
-  prove every at, cohort in finished {
-    @count_later_cohorts(cohort, age) == finished.size - 1 - at
-  } by {
-    later_periods_follow(finished, at, later => @is_poolable(later, age))
-  }
-
-  finished.reversed().get(count)
-}
-
-// The arithmetic below is only safe because of a table's claims, so keep it out of Table's methods.
-// A user's build checks generic code again without the claims, and refuses a guard there that needs
-// them. test/user-project.sh catches that.
-
-fn breakdown_of(
-  active: Int,
-  active_before: Int,
-  new: Int,
-  continuing: Int,
-  is_finished: Bool,
-) -> Breakdown {
-  proved require new >= 0 and 0 <= continuing <= active_before and new + continuing <= active
-
-  Breakdown {
-    active,
-    new,
-    continuing,
-    returning: active - new - continuing,
-    lapsed: active_before - continuing,
-    is_finished,
-  }
-}
-
-fn retention_of(retained: Int, size: Int, is_finished: Bool) -> Retention {
-  proved require 0 <= retained <= size and size > 0
-
-  Retention { retained, size, is_finished }
-}
-
-fn row_length(cohort: Period, latest: Period, max_age: Age) -> Age {
-  proved require cohort <= latest
-
-  min(max_age, latest - cohort) + 1
-}
-
-fn add_keys(edit total: Int, keys: Int) {
-  proved require Int.min_value() <= total + keys <= Int.max_value()
-
-  total += keys
 }

@@ -4,7 +4,7 @@
 set -eu
 
 calls=$(sed -n '/^fn call_everything/,/^}/p' proved.stet)
-methods=$(sed -n 's/^pub fn Table\.\([a-z_0-9]*\).*/\1/p' cohorts.stet | grep -vx new)
+methods=$(sed -n 's/^pub fn Table\.\([a-z_0-9]*\).*/\1/p' cohorts.stet src/table/*.stet | grep -vx new)
 reports=$(sed -n 's/^pub fn \([a-z_0-9]*\).*/\1/p' report.stet | grep .)
 
 status=0
