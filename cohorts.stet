@@ -9,8 +9,8 @@ pub module
 
 // This file has the calls and what they claim. The parts have their workings, and the definitions
 // and lemmas behind the claims.
-part src/table/batches, src/table/rows, src/table/averages, src/table/arithmetic
-part src/table/specs, src/table/lemmas
+part src/table/batches, src/table/chosen_totals, src/table/rows, src/table/averages
+part src/table/arithmetic, src/table/specs, src/table/lemmas
 
 must not panic
 
@@ -337,7 +337,7 @@ pub fn Table.key_count(self, choice: Choice = :all) -> Int {
   claim result == @histories.values()
     .count(known => choice.has(known.segment) and known.was_active(known.cohort))
 
-  @total(:keys, choice)
+  @totals_for(choice).look_up(:keys)
 }
 
 pub fn Table.was_active(self, key: K, period: Period) -> Bool {
@@ -402,15 +402,16 @@ pub fn Table.breakdown(self, period: Period, choice: Choice = :all) -> Breakdown
   claim result.net_change()
     == @count_active_in(period, choice) - @count_active_in(period - 1, choice)
 
-  active = @total(:active(period), choice)
+  chosen = @totals_for(choice)
+  active = chosen.look_up(:active(period))
   active_before = if Period.of(period - 1) is some(before) {
-    @total(:active(before), choice)
+    chosen.look_up(:active(before))
   } else {
     0
   }
 
-  new = @total(:new(period), choice)
-  continuing = @total(:continuing(period), choice)
+  new = chosen.look_up(:new(period))
+  continuing = chosen.look_up(:continuing(period))
 
   // Both differences are counts of keys, so neither is negative.
   prove active - new - continuing == @count_with_status_in(:returning, period, choice)
@@ -426,7 +427,7 @@ pub fn Table.cohorts(self, choice: Choice = :all) -> List<Period> {
 
   claim every at in 1..result.size { result[at - 1] < result[at] }
 
-  @chosen_cohorts(choice, none)
+  @totals_for(choice).cohorts()
 }
 
 // Returns none if the cohort has no keys.
@@ -443,9 +444,10 @@ pub fn Table.retention(self, cohort: Period, age: Age, choice: Choice = :all) ->
   // Every cohort starts whole.
   claim if age == 0 and result is some(found) { found.retained == found.size }
 
-  size = @total(:new(cohort), choice)
+  chosen = @totals_for(choice)
+  size = chosen.look_up(:new(cohort))
   if size == 0 { return none }
-  @cell(cohort, size, age, choice, none)
+  chosen.cell(cohort, size, age)
 }
 
 // Returns the whole retention table, earliest cohort first. Each row runs to `latest_period`, or
@@ -460,8 +462,8 @@ pub fn Table.rows(self, max_age: Age, choice: Choice = :all) -> List<Row> {
       and every age, cell in row.by_age { cell == @retention(row.cohort, age, choice) }
   }
 
-  merged = @merged(choice, F64(max_age) + 1.0)
-  cohorts = @chosen_cohorts(choice, merged)
+  chosen = @totals_for_ages(choice, F64(max_age) + 1.0)
+  cohorts = chosen.cohorts()
   prove cohorts == @cohorts(choice) by {
     same_members_sorted(cohorts, @cohorts(choice), (a, b) => a < b)
   }
@@ -481,7 +483,7 @@ pub fn Table.rows(self, max_age: Age, choice: Choice = :all) -> List<Row> {
       row.cohort == cohorts[done] and @is_row(row, latest, max_age, choice)
     }
 
-    rows.push(@row(cohort, latest, max_age, choice, merged))
+    rows.push(chosen.row(cohort, latest, max_age))
   }
 
   rows
@@ -514,5 +516,5 @@ pub fn Table.average_retention(
   // A limit of 0 pools nothing.
   claim if latest == 0 { result is none }
 
-  @average(age, choice, latest, none)
+  @totals_for(choice).average(age, latest)
 }

@@ -13,69 +13,64 @@ internal fn Table.average_retentions(
   claim result.size == age_count
   claim every age, average in result { average == @average_retention(age, choice, latest) }
 
-  merged = @merged(choice, F64(age_count))
+  chosen = @totals_for_ages(choice, F64(age_count))
   var averages = List<Retention?>()
   for age in 0..age_count {
     invariant averages.size == age
 
-    averages.push(@average(age, choice, latest, merged))
+    averages.push(chosen.average(age, latest))
   }
 
   averages
 }
 
-fn Table.average(
-  self,
-  age: Age,
-  choice: Choice,
-  latest: CohortCount,
-  merged: Totals?,
-) -> Retention? {
-  proved require @is_merged(merged, choice)
-  claim (result?.size else 0) == @count_pooled(age, choice, latest)
-  claim (result?.retained else 0) == @count_pooled_and_retained(age, choice, latest)
+fn ChosenTotals.average(self, age: Age, latest: CohortCount) -> Retention? {
+  claim (result?.size else 0) == @activity.count_pooled(age, @choice, latest)
+  claim (result?.retained else 0) == @activity.count_pooled_and_retained(age, @choice, latest)
   claim if result is some(average) { average.is_finished }
-  claim if latest == all_cohorts or latest >= @cohorts().size {
-    (result?.size else 0) == @count_finished_in(age, choice)
-      and (result?.retained else 0) == @count_finished_and_retained_in(age, choice)
+  claim if latest == all_cohorts or latest >= @activity.cohorts().size {
+    (result?.size else 0) == @activity.count_finished_in(age, @choice)
+      and (result?.retained else 0) == @activity.count_finished_and_retained_in(age, @choice)
   }
 
-  cohorts = @totals.whole_totals().cohort_sizes.nonzero
+  cohorts = @activity.totals.whole_totals().cohort_sizes.nonzero
 
   // Every key's cohort is among those that the loop visits.
-  prove every known in @histories.values() { cohorts.has(known.cohort) } by {
-    prove @count_with_status(:new, known.cohort) > 0
-    prove @totals.spec_whole_totals().spec_look_up(:new(known.cohort)) > 0
+  prove every known in @activity.histories.values() { cohorts.has(known.cohort) } by {
+    prove @activity.count_with_status(:new, known.cohort) > 0
+    prove @activity.totals.spec_whole_totals().spec_look_up(:new(known.cohort)) > 0
   }
 
-  left_out = if latest == all_cohorts { none } else { @last_left_out(age, latest) }
+  left_out = if latest == all_cohorts { none } else { @activity.last_left_out(age, latest) }
   prove every cohort, _ in cohorts {
-    @pools(cohort, age, latest)
-      == (@spec_is_finished(cohort + age) and not (left_out is some(last) and cohort <= last))
+    @activity.pools(cohort, age, latest)
+      == (@activity.spec_is_finished(cohort + age)
+        and not (left_out is some(last) and cohort <= last))
   } by {
-    prove @totals.spec_whole_totals().spec_look_up(:new(cohort)) == @count_with_status(:new, cohort)
-    prove @is_poolable(cohort, age) == @spec_is_finished(cohort + age)
+    prove @activity.totals.spec_whole_totals().spec_look_up(:new(cohort))
+      == @activity.count_with_status(:new, cohort)
+    prove @activity.is_poolable(cohort, age) == @activity.spec_is_finished(cohort + age)
   }
 
   var retained = 0, size = 0
   for cohort, _ in cohorts {
-    invariant size == @histories.values().count(
-      known => choice.has(known.segment)
+    invariant size == @activity.histories.values().count(
+      known => @choice.has(known.segment)
         and not _rest.has(known.cohort)
-        and @pools(known.cohort, age, latest)
+        and @activity.pools(known.cohort, age, latest)
     )
-    invariant retained == @histories.values().count(
-      known => choice.has(known.segment)
+    invariant retained == @activity.histories.values().count(
+      known => @choice.has(known.segment)
         and not _rest.has(known.cohort)
-        and @pools(known.cohort, age, latest)
+        and @activity.pools(known.cohort, age, latest)
         and known.was_active(known.cohort + age)
     )
 
-    prove 0 <= retained <= size <= @histories.size
-    if not @is_cell_finished(cohort, age) { continue }
+    prove 0 <= retained <= size <= @activity.histories.size
+    if not @activity.is_cell_finished(cohort, age) { continue }
     if left_out is some(last) and cohort <= last { continue }
-    add_keys(edit retained, @total(:retained(cohort, age), choice, merged))
-    add_keys(edit size, @total(:new(cohort), choice, merged))
+    add_keys(edit retained, @look_up(:retained(cohort, age)))
+    add_keys(edit size, @look_up(:new(cohort)))
   }
 
   if size == 0 { return none }

@@ -45,6 +45,10 @@ pub spec fn Table.count_retained_in(self, cohort: Int, age: Int, choice: Choice)
 
 // 3. What rows are made of.
 
+spec fn ChosenTotals.cohort_size(self, cohort: Int) -> Int {
+  @activity.count_with_status_in(:new, cohort, @choice)
+}
+
 // A row is as long as it should be, and each of its figures is a fresh count.
 spec fn Table.is_row(self, row: Row, latest: Period, max_age: Age, choice: Choice) -> Bool {
   row.size == @count_with_status_in(:new, row.cohort, choice)
@@ -56,18 +60,6 @@ spec fn Table.is_cell(self, cell: Retention, cohort: Int, age: Int, choice: Choi
   cell.size == @count_with_status_in(:new, cohort, choice)
     and cell.retained == @count_retained_in(cohort, age, choice)
     and cell.is_finished == @spec_is_finished(cohort + age)
-}
-
-// If a choice's totals have been added up, they're what counting its keys would give.
-spec fn Table.is_merged(self, merged: Totals?, choice: Choice) -> Bool {
-  if merged is some(totals) {
-    every figure: Figure {
-      totals.spec_look_up(figure)
-        == @spec_histories().count(known => choice.has(known.segment) and known.counts_in(figure))
-    }
-  } else {
-    true
-  }
 }
 
 // 4. What an average of every cohort counts.
