@@ -1,4 +1,4 @@
-// Works out retention averages.
+// Works out retention averages, by choosing the cohorts to pool and then adding them up.
 
 part of cohorts
 
@@ -33,48 +33,31 @@ fn ChosenTotals.average(self, age: Age, latest: CohortCount) -> Retention? {
       and (result?.retained else 0) == @activity.count_finished_and_retained_in(age, @choice)
   }
 
-  cohorts = @activity.totals.whole_totals().cohort_sizes.nonzero
+  @add_up(try @activity.pooled_cohorts(age, latest), age)
+}
 
-  // Every key's cohort is among those that the loop visits.
-  prove every known in @activity.histories.values() { cohorts.has(known.cohort) } by {
-    prove @activity.count_with_status(:new, known.cohort) > 0
-    prove @activity.totals.spec_whole_totals().spec_look_up(:new(known.cohort)) > 0
+data CohortRange { after: Int, through: Int }
+
+fn CohortRange.has(self, cohort: Period) -> Bool { @after < cohort <= @through }
+
+// Returns the range of the cohorts that an average pools, or none if no period has finished its
+// age.
+fn Table.pooled_cohorts(self, age: Age, latest: CohortCount) -> CohortRange? {
+  claim every known in @histories.values() {
+    (result is some(range) and range.has(known.cohort)) == @pools(known.cohort, age, latest)
   }
 
-  left_out = if latest == all_cohorts { none } else { @activity.last_left_out(age, latest) }
-  prove every cohort, _ in cohorts {
-    @activity.pools(cohort, age, latest)
-      == (@activity.spec_is_finished(cohort + age)
-        and not (left_out is some(last) and cohort <= last))
-  } by {
-    prove @activity.totals.spec_whole_totals().spec_look_up(:new(cohort))
-      == @activity.count_with_status(:new, cohort)
-    prove @activity.is_poolable(cohort, age) == @activity.spec_is_finished(cohort + age)
+  claim if latest == all_cohorts or latest >= @cohorts().size {
+    every cohort: Period {
+      (result is some(range) and range.has(cohort)) == @spec_is_finished(cohort + age)
+    }
   }
 
-  var retained = 0, size = 0
-  for cohort, _ in cohorts {
-    invariant size == @activity.histories.values().count(
-      known => @choice.has(known.segment)
-        and not _rest.has(known.cohort)
-        and @activity.pools(known.cohort, age, latest)
-    )
-    invariant retained == @activity.histories.values().count(
-      known => @choice.has(known.segment)
-        and not _rest.has(known.cohort)
-        and @activity.pools(known.cohort, age, latest)
-        and known.was_active(known.cohort + age)
-    )
+  prove every known in @histories.values() { @count_with_status(:new, known.cohort) > 0 }
 
-    prove 0 <= retained <= size <= @activity.histories.size
-    if not @activity.is_cell_finished(cohort, age) { continue }
-    if left_out is some(last) and cohort <= last { continue }
-    add_keys(edit retained, @look_up(:retained(cohort, age)))
-    add_keys(edit size, @look_up(:new(cohort)))
-  }
-
-  if size == 0 { return none }
-  retention_of(retained, size, is_finished: true)
+  through = try (try @last_finished).checked_sub(age)
+  left_out = if latest == all_cohorts { none } else { @last_left_out(age, latest) }
+  CohortRange { after: left_out else Int.min_value(), through }
 }
 
 // Returns the cohort just before the latest `count` that have finished this age, if there is one.
@@ -99,4 +82,49 @@ fn Table.last_left_out(self, age: Age, count: CohortCount) -> Period? {
   }
 
   finished.reversed().get(count)
+}
+
+// Pools the chosen keys of these cohorts, which have finished this age. Returns none if there are
+// none.
+fn ChosenTotals.add_up(self, pooled: CohortRange, age: Age) -> Retention? {
+  spec keys = @activity.histories.values()
+  claim (result?.size else 0)
+    == keys.count(known => @choice.has(known.segment) and pooled.has(known.cohort))
+  claim (result?.retained else 0) == keys.count(
+    known => @choice.has(known.segment)
+      and pooled.has(known.cohort)
+      and known.was_active(known.cohort + age)
+  )
+  claim if result is some(average) { average.is_finished }
+
+  cohorts = @activity.totals.whole_totals().cohort_sizes.nonzero
+
+  // Every key's cohort is among those that the loop visits.
+  prove every known in keys { cohorts.has(known.cohort) } by {
+    prove @activity.count_with_status(:new, known.cohort) > 0
+    prove @activity.totals.spec_whole_totals().spec_look_up(:new(known.cohort)) > 0
+  }
+
+  var retained = 0, size = 0
+  for cohort, _ in cohorts {
+    invariant size == keys.count(
+      known => @choice.has(known.segment)
+        and not _rest.has(known.cohort)
+        and pooled.has(known.cohort)
+    )
+    invariant retained == keys.count(
+      known => @choice.has(known.segment)
+        and not _rest.has(known.cohort)
+        and pooled.has(known.cohort)
+        and known.was_active(known.cohort + age)
+    )
+
+    prove 0 <= retained <= size <= @activity.histories.size
+    if not pooled.has(cohort) { continue }
+    add_keys(edit retained, @look_up(:retained(cohort, age)))
+    add_keys(edit size, @look_up(:new(cohort)))
+  }
+
+  if size == 0 { return none }
+  retention_of(retained, size, is_finished: true)
 }
