@@ -28,7 +28,8 @@ fn Table.totals_for_ages(self, choice: Choice, age_count: F64) -> ChosenTotals<K
   ChosenTotals { activity: self, choice, merged }
 }
 
-fn ChosenTotals.look_up(self, figure: Figure) -> Int {
+// It's inline so that a single answer doesn't pay for building a ChosenTotals.
+inline fn ChosenTotals.look_up(self, figure: Figure) -> Int {
   claim result == @activity.histories.values()
     .count(known => @choice.has(known.segment) and known.counts_in(figure))
 
