@@ -476,6 +476,8 @@ pub fn Table.rows(self, max_age: Age, choice: Choice = :all) -> List<Row> {
   latest = @latest_period() else return []
   prove every cohort in cohorts { cohort <= latest }
 
+  // Keep this a loop. With `map` the gate passes, but users can't add a package that's built on
+  // this one (slow/package-on-top.sh).
   var rows = List<Row>()
   for at, cohort in cohorts {
     invariant rows.size == at

@@ -1,4 +1,8 @@
 // Formats a Table as plain text, for a terminal or a log.
+//
+// No closure here reads the table or calls `percent`, and nor is `percent` passed by name. That
+// would pass the gate, but users couldn't then add a package that's built on this one
+// (slow/package-on-top.sh). So keep the loops, even where `map` would be shorter.
 
 pub module
 
@@ -28,6 +32,8 @@ pub fn retention<K: Key + Copy + Owned>(
   var lines: List<List<Text>> = [heading("cohort", "size", age_count)]
   for row in rows {
     var line: List<Text> = [name_of(row.cohort), "{row.size}"]
+
+    // `row.by_age.map(percent)` would stop users from adding a package that's built on this one.
     for cell in row.by_age { line.push(percent(cell)) }
     lines.push(line)
   }
@@ -138,6 +144,9 @@ fn averages<K: Key + Copy + Owned>(
   latest: CohortCount,
 ) -> List<Text> {
   var line: List<Text> = [label, size]
+
+  // `map`, on the list or on `average`, would stop users from adding a package that's built on this
+  // one.
   for average in activity.average_retentions(age_count, choice, latest) {
     line.push(if average is some(cell) { percent(cell) } else { "-" })
   }

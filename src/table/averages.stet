@@ -14,6 +14,9 @@ internal fn Table.average_retentions(
   claim every age, average in result { average == @average_retention(age, choice, latest) }
 
   chosen = @totals_for_ages(choice, F64(age_count))
+
+  // Keep this a loop. With `map` the gate passes, but users can't add a package that's built on
+  // this one (slow/package-on-top.sh).
   var averages = List<Retention?>()
   for age in 0..age_count {
     invariant averages.size == age
@@ -40,8 +43,7 @@ data CohortRange { after: Int, through: Int }
 
 fn CohortRange.has(self, cohort: Period) -> Bool { @after < cohort <= @through }
 
-// Returns the range of the cohorts that an average pools, or none if no period has finished its
-// age.
+// Returns the range of the cohorts that an average pools. If it's none, there are no such cohorts.
 fn Table.pooled_cohorts(self, age: Age, latest: CohortCount) -> CohortRange? {
   claim every known in @histories.values() {
     (result is some(range) and range.has(known.cohort)) == @pools(known.cohort, age, latest)
@@ -84,8 +86,8 @@ fn Table.last_left_out(self, age: Age, count: CohortCount) -> Period? {
   finished.reversed().get(count)
 }
 
-// Pools the chosen keys of these cohorts, which have finished this age. Returns none if there are
-// none.
+// Pools the chosen keys of these cohorts, which have finished this age. Returns none if they have
+// no such keys.
 fn ChosenTotals.add_up(self, pooled: CohortRange, age: Age) -> Retention? {
   spec keys = @activity.histories.values()
   claim (result?.size else 0)

@@ -18,6 +18,8 @@ fn ChosenTotals.cohorts(self) -> List<Period> {
     every i in 0..j { all[i] < all[j] }
   }
 
+  // Keep this a loop. With `filter` the gate passes, but users can't add a package that's built on
+  // this one (slow/package-on-top.sh).
   var chosen = List<Period>()
   for at, cohort in all {
     invariant every period: Period {
@@ -37,6 +39,9 @@ fn ChosenTotals.row(self, cohort: Period, latest: Period, max_age: Age) -> Row {
 
   size = @look_up(:new(cohort))
   length = row_length(cohort, latest, max_age)
+
+  // Keep this a loop. With `map` the gate passes, but users can't add a package that's built on
+  // this one (slow/package-on-top.sh).
   var by_age = List<Retention>()
   by_age.reserve(length)
   for age in 0..length {
