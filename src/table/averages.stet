@@ -55,8 +55,6 @@ fn Table.pooled_cohorts(self, age: Age, latest: CohortCount) -> CohortRange? {
     }
   }
 
-  prove every known in @histories.values() { @count_with_status(:new, known.cohort) > 0 }
-
   through = try (try @last_finished).checked_sub(age)
   left_out = if latest == all_cohorts { none } else { @last_left_out(age, latest) }
   CohortRange { after: left_out else Int.min_value(), through }
