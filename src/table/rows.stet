@@ -18,8 +18,6 @@ fn ChosenTotals.cohorts(self) -> List<Period> {
     every i in 0..j { all[i] < all[j] }
   }
 
-  // Keep this a loop. With `filter` the gate passes, but users can't add a package that's built on
-  // this one (slow/package-on-top.sh).
   var chosen = List<Period>()
   for at, cohort in all {
     invariant every period: Period {
